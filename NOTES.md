@@ -1,0 +1,21 @@
+# Notes
+
+## Open questions about the spec
+- **What a window is.** The spec says only "time window". Here windows have one length, don't
+  overlap, and go by the time on each reading, not by the clock.
+- **What "least loaded" measures.** Here it's the readings that this sender has lately sent to each
+  worker. That needs no lock and makes routing repeatable, but it doesn't notice a worker that's
+  slow for some other reason.
+- **What "cooling" is.** Here a heavy key has cooled once its estimated share is half the threshold
+  or less, so that a key near the threshold doesn't flap.
+
+## Rules that must always hold
+1. Each window's counts, sums and extremes are exactly what one thread would have counted.
+2. A key stays on one worker unless its estimated share crosses the threshold, and it goes back to
+   that worker after it cools.
+3. A window is published once, and only after every worker has reported on it.
+4. A heavy key's batch goes to the least loaded of its candidates, and no key is ever held by more
+   workers than the plan allows.
+5. If the stage is stopped or something fails, the caller is told, and no incomplete window is
+   published.
+6. A slow thread makes the others wait. It doesn't make memory grow without limit, or hang them.
