@@ -1,0 +1,23 @@
+// The settings that all of a stage's threads share.
+
+// This is the most that `cores.each` starts.
+const max_threads = 256
+
+pub type Positive = Int where it >= 1
+pub type ThreadCount = Int where 1 <= it <= max_threads
+pub type PerMille = Int where 1 <= it < 1000
+
+pub data Plan {
+  // In the unit of the readings' times. Windows start at multiples of it.
+  window_length: Positive,
+  senders: ThreadCount = 1,
+  workers: ThreadCount = 4,
+  mergers: ThreadCount = 1,
+  // A key is heavy once its estimated share of a sender's readings is over this many thousandths.
+  // It has cooled when the share is half of that or less.
+  heavy_per_mille: PerMille = 50,
+  // The most workers that one key is spread over. 1 turns spreading off.
+  max_spread: ThreadCount = max_threads,
+  // A sender decides which keys are heavy each time that it has taken this many readings.
+  review_every: Positive = 65_536,
+} where senders + workers + mergers < max_threads

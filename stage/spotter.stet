@@ -1,0 +1,75 @@
+// Decides which of a sender's keys are heavy, and how many workers each of them gets.
+import random
+import ./plan { Plan }
+import ./sketch { Sketch }
+
+// Readings are sampled so that a key at the threshold is seen about this often between reviews.
+// That estimates its share to within a tenth or so, and keeps the sketch out of the hot loop.
+const samples_at_threshold = 128
+
+// With this many counters for each key that could be heavy, the sketch loses less than an eighth
+// of the threshold from any share.
+const counters_per_heavy_key = 8
+
+// A heavy key gets enough candidates that each needs to take only a quarter of a fair load.
+const candidates_per_fair_share = 4
+
+pub type Spotter {
+  plan: Plan,
+  sketch: Sketch,
+  rng: random.Rng,
+  mean_gap: Int,
+  until_sample: Int = 0,
+  pub readonly until_review: Int,
+  // The number of candidate workers of each heavy key.
+  pub readonly heavy: Map<Int, Int> = Map(),
+}
+
+pub fn Spotter.new(plan: Plan, seed: Int) -> Spotter {
+  samples = (samples_at_threshold * 1000).ceil_div(plan.heavy_per_mille)
+  Spotter {
+    plan,
+    sketch: Sketch.new((counters_per_heavy_key * 1000).ceil_div(plan.heavy_per_mille)),
+    rng: random.new(seed),
+    mean_gap: max(plan.review_every / samples, 1),
+    until_review: plan.review_every,
+  }
+}
+
+// Takes note of `count` more readings, and asks only for the keys of those that it samples.
+pub fn Spotter.observe(edit self, count: Size, key_at: fn(Int) -> Int) {
+  require count <= @until_review
+
+  while @until_sample < count {
+    @sketch.add(key_at(@until_sample))
+
+    // A fixed gap could fall in step with towers that report in turn.
+    @until_sample += @rng.between(1, 2 * @mean_gap - 1)
+  }
+
+  @until_sample -= count
+  @until_review -= count
+}
+
+// Decides again which keys are heavy, from the readings since the last review.
+pub fn Spotter.review(edit self) {
+  var heavy = Map<Int, Int>()
+  for key, count in @sketch.counts {
+    spread = spread_for(@plan, count, @sketch.seen, @heavy.has(key))
+    if spread > 1 { heavy[key] = spread }
+  }
+
+  @heavy = heavy
+  @sketch.clear()
+  @until_review = @plan.review_every
+}
+
+// Returns how many workers a key gets, if it was counted `count` times in `seen` samples.
+fn spread_for(plan: Plan, count: Int, seen: Int, was_heavy: Bool) -> Int {
+  require 0 <= count <= seen
+
+  weight = if was_heavy { 2 * count } else { count }
+  if weight * 1000 <= plan.heavy_per_mille * seen { return 1 }
+  wanted = (candidates_per_fair_share * plan.workers * count).ceil_div(seen)
+  min(max(wanted, 2), min(plan.workers, plan.max_spread))
+}
