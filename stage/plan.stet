@@ -20,4 +20,6 @@ pub data Plan {
   max_spread: ThreadCount = max_threads,
   // A sender decides which keys are heavy each time that it has taken this many readings.
   review_every: Positive = 65_536,
+  // The most readings that go to a worker at once.
+  batch_size: Positive = 4096,
 } where senders + workers + mergers < max_threads
