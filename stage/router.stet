@@ -1,0 +1,118 @@
+// The pure half of a sender. It gathers readings into batches, and picks a worker for each batch.
+import ./lanes { LaneMap, home_of }
+import ./plan { Plan }
+import ./spotter { Spotter }
+import ./totals { Entry }
+
+pub type Time = Int where it >= 0
+
+pub data Reading { time: Time, key: Int, value: Int }
+pub data Batch { worker: Int, entries: List<Entry> }
+
+// The `count` workers from `first` on, wrapping round. An ordinary lane has just one. A heavy key's
+// always start at its home, so senders that disagree about its share still pick the same workers.
+data Candidates { first: Int, count: Int }
+
+type Lane { candidates: Candidates, entries: List<Entry> = [] }
+
+pub type Router {
+  plan: Plan,
+  spotter: Spotter,
+  lane_map: LaneMap,
+  lanes: List<Lane>,
+  // The readings that each worker has been sent. They're halved at each review, so that a worker
+  // that was swamped an hour ago isn't avoided now.
+  sent: List<Int>,
+  ready: Deque<Batch> = Deque(),
+}
+
+pub fn Router.new(plan: Plan, seed: Int) -> Router {
+  Router {
+    plan,
+    spotter: Spotter.new(plan, seed),
+    lane_map: LaneMap.new(plan.workers, []),
+    lanes: List.filled_by(plan.workers, first => Lane {
+      candidates: Candidates { first, count: 1 },
+    }),
+    sent: List.filled(plan.workers, 0),
+  }
+}
+
+// Takes readings from the front, and returns how many. It stops before one whose time isn't in
+// `earliest..=latest`, after filling a batch, and at a review.
+pub fn Router.route(edit self, readings: [Reading], earliest: Time, latest: Time) -> Size {
+  before_review = readings.first_items(@spotter.until_review)
+  (taken, full_lane) =
+    fill_lanes(edit @lanes, @lane_map, @plan.batch_size, before_review, earliest, latest)
+  if full_lane is some(lane) { @dispatch(lane) }
+  @spotter.observe(taken, at => readings[at].key)
+  if @spotter.until_review == 0 { @review() }
+  taken
+}
+
+// Makes batches of all the readings that are still waiting.
+pub fn Router.flush(edit self) {
+  for lane in 0..@lanes.size { @dispatch(lane) }
+}
+
+pub fn Router.next_batch(edit self) -> Batch? { @ready.pop_front() }
+
+pub fn Router.heavy_keys(self) -> List<Int> { @spotter.heavy.keys().sorted() }
+
+// The sender's hot loop. Returns how many readings it took, and the lane that it filled, if any.
+fn fill_lanes(
+  edit lanes: [Lane],
+  lane_map: LaneMap,
+  batch_size: Int,
+  readings: [Reading],
+  earliest: Time,
+  latest: Time,
+) -> (Size, Int?) {
+  for at, Reading { time, key, value } in readings {
+    if not earliest <= time <= latest { return (at, none) }
+    lane = lane_map.lane_of(key)
+    edit entries = lanes[lane].entries
+    entries.push(Entry { key, value })
+    if entries.size == batch_size { return (at + 1, lane) }
+  }
+
+  (readings.size, none)
+}
+
+fn Router.dispatch(edit self, lane: Int) {
+  if @lanes[lane].entries.is_empty() { return }
+  worker = least_loaded(@lanes[lane].candidates, @plan.workers, worker => @load_of(worker))
+  entries = replace(edit @lanes[lane].entries, [])
+  @lanes[lane].entries.reserve(entries.size)
+  @sent[worker] += entries.size
+  @ready.push_back(Batch { worker, entries })
+}
+
+// The readings that wait in a worker's own lane count too, since they can't go anywhere else.
+fn Router.load_of(self, worker: Int) -> Int { @sent[worker] + @lanes[worker].entries.size }
+
+// A tie goes to the worker nearest the key's home.
+fn least_loaded(candidates: Candidates, workers: Int, load_of: fn(Int) -> Int) -> Int {
+  var best = candidates.first
+  for step in 1..candidates.count {
+    worker = (candidates.first + step) % workers
+    if load_of(worker) < load_of(best) { best = worker }
+  }
+
+  best
+}
+
+// Empties the heavy keys' lanes, and makes new ones for the keys that are heavy now.
+fn Router.review(edit self) {
+  workers = @plan.workers
+  for lane in workers..@lanes.size { @dispatch(lane) }
+  @lanes.truncate(workers)
+
+  @spotter.review()
+  for key, count in @spotter.heavy {
+    @lanes.push(Lane { candidates: Candidates { first: home_of(key, workers), count } })
+  }
+
+  @lane_map = LaneMap.new(workers, @spotter.heavy.keys())
+  for edit sent in @sent { sent /= 2 }
+}

@@ -1,0 +1,97 @@
+import random
+
+const stadium = 7
+
+type FewKeys = Int where 0 <= it < 5
+type Small = Int where 1 <= it <= 6
+
+// Routes readings of these keys, with their positions as values, and returns all the batches.
+fn Router.batches_for(edit self, keys: [Int]) -> List<Batch> {
+  readings = List.filled_by(keys.size, at => Reading { time: 0, key: keys[at], value: at })
+  var at = 0, batches = List<Batch>()
+  while at < readings.size { at += @route(readings[at..], 0, 0) }
+  @flush()
+  while @next_batch() is some(batch) { batches.push(batch) }
+  batches
+}
+
+fn traffic(size: Size, stadium_percent: Int) -> List<Int> {
+  var rng = random.new(size)
+  List.filled_by(size, _ => if rng.below(100) < stadium_percent { stadium } else { rng.below(999) })
+}
+
+fn holders(batches: [Batch], key: Int) -> Set<Int> {
+  Set.of(batches.filter(batch => batch.entries.any(e => e.key == key)).map(batch => batch.worker))
+}
+
+fn busiest_load(batches: [Batch]) -> Int {
+  var loads = Map<Int, Int>()
+  for batch in batches { loads.get_or_insert(batch.worker, 0) += batch.entries.size }
+  loads.values().max() else 0
+}
+
+const eight = Plan { window_length: 1, workers: 8, review_every: 2000, batch_size: 50 }
+
+test "each reading is in one batch, and no key has more holders than the plan allows" (
+  keys: List<FewKeys>,
+  workers: Small,
+  max_spread: Small,
+  review_every: Small,
+  batch_size: Small,
+) {
+  var router =
+    Router.new(Plan { window_length: 1, workers, max_spread, review_every, batch_size }, 0)
+  batches = router.batches_for(keys.map(key => Int(key)))
+  entries = batches.flat_map(batch => batch.entries).sorted_by(entry => entry.value)
+  expect entries == List.filled_by(keys.size, at => Entry { key: keys[at], value: at })
+  expect batches.all(batch => 1 <= batch.entries.size <= batch_size and batch.worker < workers)
+  for key in keys { expect holders(batches, key).size <= max_spread }
+}
+
+test "only the stadium is spread, and it goes home after cooling" {
+  var router = Router.new(eight, 0)
+  home = Set.of([home_of(stadium, 8)])
+  expect holders(router.batches_for(traffic(2000, 60)), stadium) == home
+
+  match_day = router.batches_for(traffic(4000, 60))
+  expect router.heavy_keys() == [stadium]
+
+  // Its home took all of it until the review, and is still the most loaded.
+  expect holders(match_day, stadium) == Set.of([0, 1, 2, 3, 4, 5, 6, 7]).difference(home)
+  for batch in match_day {
+    expect batch.entries.all(e => e.key == stadium or home_of(e.key, 8) == batch.worker)
+  }
+
+  _ = router.batches_for(traffic(2000, 1))
+  expect router.heavy_keys() == []
+  expect holders(router.batches_for(traffic(4000, 1)), stadium) == home
+}
+
+test "spreading keeps the busiest worker near a fair share" {
+  percent = each(10, 30, 60, 100)
+  var router = Router.new(eight, 0)
+  _ = router.batches_for(traffic(16_000, percent))
+  expect busiest_load(router.batches_for(traffic(16_000, percent))) <= 2000 * 125 / 100
+}
+
+test "a heavy key's batches avoid the worker that has the other keys" {
+  var router = Router.new(Plan { ..eight, workers: 2 }, 0)
+  home = home_of(stadium, 2)
+  neighbors = traffic(4000, 0).filter(key => key != stadium and home_of(key, 2) == home)
+  keys = List.filled_by(2000, at => if at % 4 == 0 { stadium } else { neighbors[at / 2] })
+  _ = router.batches_for(keys)
+  expect holders(router.batches_for(keys), stadium) == Set.of([1 - home])
+}
+
+test "routing stops at a reading from another window" {
+  var router = Router.new(eight, 0)
+  readings = [10, 19, each(9, 20), 15].map(time => Reading { time, key: 1, value: 1 })
+  expect router.route(readings, 10, 19) == 2
+}
+
+test "the least loaded candidate is chosen, and never a worker outside them" {
+  loads = [4, 0, 9, 5, 4]
+  expect least_loaded(Candidates { first: 2, count: 1 }, 5, worker => loads[worker]) == 2
+  expect least_loaded(Candidates { first: 2, count: 4 }, 5, worker => loads[worker]) == 4
+  expect least_loaded(Candidates { first: 2, count: 5 }, 5, worker => loads[worker]) == 1
+}
