@@ -1,0 +1,55 @@
+// What waits for one thread, from the sources that feed it. Each source sends parcels, and markers
+// that say it will send nothing more for the windows up to some number. A window is closed once
+// every source's marker has reached it. Workers, mergers and the publisher all go by this one rule.
+import ./plan { Positive }
+
+// Windows are numbered from 0, so these are the markers for none of them and for all of them.
+pub const no_window = -1
+pub const last_window = Int.max_value()
+
+pub data Parcel<T: Owned> { source: Size, window: Int, contents: T } where window >= 0
+
+// With these parcels, the receiver has all that it will ever get for windows to `closed_through`.
+pub data Delivery<T: Owned> { parcels: List<Parcel<T>>, closed_through: Int }
+
+pub type Inbox<T: Owned> {
+  capacity: Positive,
+  max_open_windows: Positive,
+  markers: List<Int>,
+  parcels: List<Parcel<T>> = [],
+  pub readonly closed_through: Int = no_window,
+  delivered_through: Int = no_window,
+}
+
+pub fn Inbox.new(sources: Size, capacity: Positive, max_open_windows: Positive) -> Inbox<T> {
+  Inbox { capacity, max_open_windows, markers: List.filled(sources, no_window) }
+}
+
+// Adds a parcel, or hands it back if its source has to wait. That's when the inbox is full, or the
+// parcel is too far ahead of the slowest source.
+pub fn Inbox.offer(edit self, take parcel: Parcel<T>) -> Parcel<T>? {
+  require parcel.source < @markers.size, parcel.window > @markers[parcel.source]
+
+  if @parcels.size >= @capacity { return parcel }
+  if parcel.window - @max_open_windows > @closed_through { return parcel }
+  @parcels.push(parcel)
+  none
+}
+
+// A marker takes no room, so it never has to wait. That's what keeps the stage from deadlocking:
+// a source that's held up has already told everyone how far it has got.
+pub fn Inbox.mark(edit self, source: Size, through: Int) {
+  require source < @markers.size, through >= @markers[source]
+
+  @markers[source] = through
+  var slowest = through
+  for marker in @markers { slowest = min(slowest, marker) }
+  @closed_through = slowest
+}
+
+// Takes everything that has arrived, or returns none if there's nothing new.
+pub fn Inbox.collect(edit self) -> Delivery<T>? {
+  if @parcels.is_empty() and @delivered_through == @closed_through { return none }
+  @delivered_through = @closed_through
+  Delivery { parcels: replace(edit @parcels, []), closed_through: @closed_through }
+}

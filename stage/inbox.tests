@@ -1,0 +1,34 @@
+fn parcel(source: Size, window: Int) -> Parcel<Int> { Parcel { source, window, contents: 0 } }
+
+test "a window closes when the last source's marker reaches it, and that's reported once" {
+  var inbox = Inbox<Int>.new(3, 4, 4)
+  inbox.mark(0, 5)
+  inbox.mark(2, last_window)
+  expect inbox.collect() is none
+
+  expect inbox.offer(parcel(1, 0)) is none
+  inbox.mark(1, 2)
+  expect inbox.collect() == Delivery { parcels: [parcel(1, 0)], closed_through: 2 }
+  expect inbox.collect() is none
+
+  inbox.mark(1, 9)
+  expect inbox.collect() == Delivery<Int> { parcels: [], closed_through: 5 }
+}
+
+test "a full inbox hands a parcel back, but still takes markers" {
+  var inbox = Inbox<Int>.new(1, 1, 4)
+  expect inbox.offer(parcel(0, 0)) is none
+  inbox.mark(0, 0)
+  expect inbox.offer(parcel(0, 1)) == parcel(0, 1)
+  expect inbox.collect() == Delivery { parcels: [parcel(0, 0)], closed_through: 0 }
+  expect inbox.offer(parcel(0, 1)) is none
+}
+
+test "a source that's too far ahead waits for the slowest" {
+  var inbox = Inbox<Int>.new(2, 9, 2)
+  expect inbox.offer(parcel(0, 1)) is none
+  expect inbox.offer(parcel(0, 2)) == parcel(0, 2)
+  inbox.mark(0, 1)
+  inbox.mark(1, 0)
+  expect inbox.offer(parcel(0, 2)) is none
+}
