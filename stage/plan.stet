@@ -22,4 +22,11 @@ pub data Plan {
   review_every: Positive = 65_536,
   // The most readings that go to a worker at once.
   batch_size: Positive = 4096,
+  // The most batches or partial totals that queue for a thread before their sources have to wait.
+  queue_size: Positive = 16,
+  // A thread waits instead of getting this many windows ahead of the slowest one of its kind.
+  max_open_windows: Positive = 8,
 } where senders + workers + mergers < max_threads
+
+// Returns how many threads to start. That's one more than the plan lists, for the publisher.
+pub fn Plan.threads(self) -> Int { @senders + @workers + @mergers + 1 }

@@ -1,0 +1,25 @@
+import cores
+
+test "parcels from two threads all arrive through a small mailbox, before their windows close" {
+  plan = Plan { window_length: 1, senders: 2, workers: 1, queue_size: 1, max_open_windows: 1 }
+  simulate(only: [], () => with Mailboxes = mailboxes(plan) {
+    cores.each(3, thread => {
+      if thread < 2 {
+        var outlet = Outlet.new(thread, 2, 1)
+        for window in [0, 0, 1, 5 + thread] { outlet.send(0, window, :readings([])) }
+        outlet.mark(last_window)
+        return
+      }
+
+      var windows = List<Int>(), closed_through = no_window
+      receive_all(thread, delivery => {
+        expect delivery.parcels.size <= 1
+        expect delivery.parcels.all(parcel => parcel.window > closed_through)
+        windows += delivery.parcels.map(parcel => parcel.window)
+        closed_through = delivery.closed_through
+      })
+
+      expect windows == [0, 0, 0, 0, 1, 1, 5, 6]
+    })
+  })
+}

@@ -1,0 +1,109 @@
+// How the threads reach each other. Each has a mailbox with a lock of its own. The threads are
+// numbered in the order that data flows: senders, workers, mergers and then the publisher.
+part of heavykeys
+
+// Provide this with `mailboxes(plan)`, around the call that starts the threads.
+pub port Mailboxes {
+  // In each operation, `thread` picks the mailbox from the list.
+  internal address_of(thread: Int) -> Address
+  internal offer(thread: Int, take parcel: Parcel<Contents>) -> Parcel<Contents>?
+  internal mark(thread: Int, source: Size, through: Int)
+  internal collect(thread: Int) -> Delivery<Contents>?
+}
+
+pub locked type Mailbox { inbox: Inbox<Contents>, address: Address }
+
+type Contents = readings(List<Entry>) | partial(List<Row>) | whole(Window)
+
+// What a thread needs in order to wait on a mailbox.
+data Address { thread: Int, has_mail: tasks.Notify, has_room: tasks.Notify }
+
+// Returns the mailboxes for one run of a stage.
+pub fn mailboxes(plan: Plan) -> List<Mailbox> uses tasks {
+  var all = List<Mailbox>()
+  layers = [plan.senders, plan.workers, plan.mergers, 1]
+  for layer, threads in layers {
+    sources = if layer == 0 { 0 } else { layers[layer - 1] }
+    for _ in 0..threads {
+      all.push(Mailbox {
+        inbox: Inbox.new(sources, plan.queue_size, plan.max_open_windows),
+        address: Address {
+          thread: all.size,
+          has_mail: tasks.Notify.new(),
+          has_room: tasks.Notify.new(),
+        },
+      })
+    }
+  }
+
+  all
+}
+
+pub Mailbox is Mailboxes {
+  fn address_of(self, _thread: Int) -> Address { @address }
+
+  fn offer(edit self, _thread: Int, take parcel: Parcel<Contents>) -> Parcel<Contents>? uses tasks {
+    refused = @inbox.offer(parcel)
+    if refused is none { @address.has_mail.wake_all() }
+    refused
+  }
+
+  fn mark(edit self, _thread: Int, source: Size, through: Int) uses tasks {
+    closed_before = @inbox.closed_through
+    @inbox.mark(source, through)
+    if @inbox.closed_through > closed_before {
+      @address.has_mail.wake_all()
+      @address.has_room.wake_all()
+    }
+  }
+
+  fn collect(edit self, _thread: Int) -> Delivery<Contents>? uses tasks {
+    delivery = try @inbox.collect()
+    @address.has_room.wake_all()
+    delivery
+  }
+}
+
+// One thread's way to send to the threads of the next layer.
+type Outlet { source: Size, targets: List<Address>, marked_through: Int = no_window }
+
+fn Outlet.new(source: Size, first_target: Int, target_count: Size) -> Outlet {
+  Outlet {
+    source,
+    targets: List.filled_by(target_count, index => Mailboxes.address_of(first_target + index)),
+  }
+}
+
+// Windows have to be sent in order.
+fn Outlet.send(edit self, target: Int, window: Int, take contents: Contents) fails Stopped {
+  // Every target has to hear this before a wait, or two sources could each wait for the other.
+  @mark(window - 1)
+
+  address = @targets[target]
+  var unsent: Parcel<Contents>? = Parcel { source: @source, window, contents }
+  outcome = address.has_room.wait_for_item(() => {
+    if unsent.take() is some(parcel) { unsent = Mailboxes.offer(address.thread, parcel) }
+    if unsent is none { true } else { none }
+  })
+
+  if outcome is not :ok(_) { fail Stopped {} }
+}
+
+// Tells every target that nothing more will come from here for the windows up to `through`.
+fn Outlet.mark(edit self, through: Int) {
+  if through <= @marked_through { return }
+  @marked_through = through
+  for address in @targets { Mailboxes.mark(address.thread, @source, through) }
+}
+
+// Passes each of a thread's deliveries to `handle`, until the last window has closed.
+fn receive_all<E>(thread: Int, handle: fn(take Delivery<Contents>) fails E) fails E | Stopped {
+  address = Mailboxes.address_of(thread)
+  loop {
+    outcome = address.has_mail.wait_for_item(() => Mailboxes.collect(thread))
+    :ok(delivery) = take outcome else fail Stopped {}
+    is_last = delivery.closed_through == last_window
+    handle(delivery)
+    if is_last { return }
+  }
+}
