@@ -3,23 +3,27 @@
 
 pub module
 
-part mail
+part mail, roles, sender
 
+import sorted { SortedMap }
 import tasks
 import ./stage/inbox { Delivery, Inbox, Parcel, last_window, no_window }
-import ./stage/plan as plans
-import ./stage/totals { Entry }
+import ./stage/plan as plans { first_merger, first_worker, publisher }
+import ./stage/router { Router }
+import ./stage/totals { Entry, Tally }
 
 pub type Plan = plans.Plan
 pub type PerMille = plans.PerMille
 pub type Positive = plans.Positive
 pub type ThreadCount = plans.ThreadCount
+pub type Time = router.Time
+pub type Reading = router.Reading
 pub type Row = totals.Row
 
 // The totals of one window that had readings.
 pub data Window {
   // The window's earliest time.
-  start: Int,
+  start: Time,
   // One row for each key, in order of key.
   rows: List<Row>,
   // How many of the readings each worker counted.
@@ -33,4 +37,23 @@ pub data Stopped {}
 
 Stopped is Shown {
   fn text(self) -> Text { "the stage was stopped before it had published every window" }
+}
+
+// Does the work of one of a stage's threads. Call it for each number below `plan.threads()`, all at
+// once, as `cores.each` does.
+//
+// On each sender's thread it calls `feed` once, and that sender has finished when `feed` returns.
+// On the last thread it calls `publish` for each window that had readings, oldest first.
+pub fn run_thread<E>(thread: Int, feed: fn(edit Sender) fails E, publish: fn(take Window) fails E)
+    fails E | Stopped uses Mailboxes, tasks {
+  plan = Mailboxes.occupy(thread)
+  if thread < first_worker(plan) {
+    run_sender(plan, thread, feed)
+  } else if thread < first_merger(plan) {
+    run_worker(plan, thread)
+  } else if thread < publisher(plan) {
+    run_merger(plan, thread)
+  } else {
+    run_publisher(thread, publish)
+  }
 }

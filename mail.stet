@@ -1,17 +1,22 @@
-// How the threads reach each other. Each has a mailbox with a lock of its own. The threads are
-// numbered in the order that data flows: senders, workers, mergers and then the publisher.
+// How the threads reach each other. Each has a mailbox with a lock of its own.
 part of heavykeys
 
 // Provide this with `mailboxes(plan)`, around the call that starts the threads.
 pub port Mailboxes {
   // In each operation, `thread` picks the mailbox from the list.
+  internal occupy(thread: Int) -> Plan
   internal address_of(thread: Int) -> Address
   internal offer(thread: Int, take parcel: Parcel<Contents>) -> Parcel<Contents>?
   internal mark(thread: Int, source: Size, through: Int)
   internal collect(thread: Int) -> Delivery<Contents>?
 }
 
-pub locked type Mailbox { inbox: Inbox<Contents>, address: Address }
+pub locked type Mailbox {
+  plan: Plan,
+  inbox: Inbox<Contents>,
+  address: Address,
+  is_occupied: Bool = false,
+}
 
 type Contents = readings(List<Entry>) | partial(List<Row>) | whole(Window)
 
@@ -26,6 +31,7 @@ pub fn mailboxes(plan: Plan) -> List<Mailbox> uses tasks {
     sources = if layer == 0 { 0 } else { layers[layer - 1] }
     for _ in 0..threads {
       all.push(Mailbox {
+        plan,
         inbox: Inbox.new(sources, plan.queue_size, plan.max_open_windows),
         address: Address {
           thread: all.size,
@@ -40,6 +46,17 @@ pub fn mailboxes(plan: Plan) -> List<Mailbox> uses tasks {
 }
 
 pub Mailbox is Mailboxes {
+  fn occupy(edit self, thread: Int) -> Plan {
+    // Two threads in one role would count readings twice, or each see half of a window.
+    if thread != @address.thread { panic("a thread's number must be below plan.threads()") }
+    if @is_occupied {
+      panic("each thread can run once, so make new mailboxes for each run")
+    }
+
+    @is_occupied = true
+    @plan
+  }
+
   fn address_of(self, _thread: Int) -> Address { @address }
 
   fn offer(edit self, _thread: Int, take parcel: Parcel<Contents>) -> Parcel<Contents>? uses tasks {

@@ -29,4 +29,11 @@ pub data Plan {
 } where senders + workers + mergers < max_threads
 
 // Returns how many threads to start. That's one more than the plan lists, for the publisher.
-pub fn Plan.threads(self) -> Int { @senders + @workers + @mergers + 1 }
+pub fn Plan.threads(self) -> Int { publisher(self) + 1 }
+
+// Threads are numbered in the order that data flows: senders, workers, mergers and the publisher.
+pub fn first_worker(plan: Plan) -> Int { plan.senders }
+
+pub fn first_merger(plan: Plan) -> Int { first_worker(plan) + plan.workers }
+
+pub fn publisher(plan: Plan) -> Int { first_merger(plan) + plan.mergers }

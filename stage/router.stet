@@ -38,12 +38,12 @@ pub fn Router.new(plan: Plan, seed: Int) -> Router {
   }
 }
 
-// Takes readings from the front, and returns how many. It stops before one whose time isn't in
-// `earliest..=latest`, after filling a batch, and at a review.
-pub fn Router.route(edit self, readings: [Reading], earliest: Time, latest: Time) -> Size {
+// Takes readings from the front, and returns how many. It stops before one that's outside the
+// window of that `start` and `length`, after filling a batch, and at a review.
+pub fn Router.route(edit self, readings: [Reading], start: Time, length: Int) -> Size {
   before_review = readings.first_items(@spotter.until_review)
   (taken, full_lane) =
-    fill_lanes(edit @lanes, @lane_map, @plan.batch_size, before_review, earliest, latest)
+    fill_lanes(edit @lanes, @lane_map, @plan.batch_size, before_review, start, length)
   if full_lane is some(lane) { @dispatch(lane) }
   @spotter.observe(taken, at => readings[at].key)
   if @spotter.until_review == 0 { @review() }
@@ -65,11 +65,11 @@ fn fill_lanes(
   lane_map: LaneMap,
   batch_size: Int,
   readings: [Reading],
-  earliest: Time,
-  latest: Time,
+  start: Time,
+  length: Int,
 ) -> (Size, Int?) {
   for at, Reading { time, key, value } in readings {
-    if not earliest <= time <= latest { return (at, none) }
+    if not 0 <= time - start < length { return (at, none) }
     lane = lane_map.lane_of(key)
     edit entries = lanes[lane].entries
     entries.push(Entry { key, value })

@@ -9,7 +9,7 @@ type Small = Int where 1 <= it <= 6
 fn Router.batches_for(edit self, keys: [Int]) -> List<Batch> {
   readings = List.filled_by(keys.size, at => Reading { time: 0, key: keys[at], value: at })
   var at = 0, batches = List<Batch>()
-  while at < readings.size { at += @route(readings[at..], 0, 0) }
+  while at < readings.size { at += @route(readings[at..], 0, 1) }
   @flush()
   while @next_batch() is some(batch) { batches.push(batch) }
   batches
@@ -86,7 +86,7 @@ test "a heavy key's batches avoid the worker that has the other keys" {
 test "routing stops at a reading from another window" {
   var router = Router.new(eight, 0)
   readings = [10, 19, each(9, 20), 15].map(time => Reading { time, key: 1, value: 1 })
-  expect router.route(readings, 10, 19) == 2
+  expect router.route(readings, 10, 10) == 2
 }
 
 test "the least loaded candidate is chosen, and never a worker outside them" {

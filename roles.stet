@@ -1,0 +1,83 @@
+// What each kind of thread does.
+part of heavykeys
+
+fn run_sender<E>(plan: Plan, index: Size, feed: fn(edit Sender) fails E) {
+  var sender = Sender {
+    index,
+    window_length: plan.window_length,
+    router: Router.new(plan, index),
+    outlet: Outlet.new(index, first_worker(plan), plan.workers),
+  }
+
+  feed(edit sender)
+  sender.close_through(last_window)
+}
+
+// Totals batches, and sends each window's partial totals to that window's merger when it closes. A
+// worker that had nothing for a window reports on it by its marker alone.
+fn run_worker(plan: Plan, thread: Int) {
+  var outlet = Outlet.new(thread - first_worker(plan), first_merger(plan), plan.mergers)
+  var open = SortedMap<Int, Tally>.new()
+  receive_all(thread, delivery => {
+    for parcel in delivery.parcels {
+      :readings(entries) = parcel.contents else panic("senders send only readings")
+      open.get_or_insert(parcel.window, Tally.new()).add(entries)
+    }
+
+    drain_closed(edit open, delivery.closed_through, (window, tally) => {
+      outlet.send(window % plan.mergers, window, :partial(tally.sorted_rows()))
+    })
+
+    outlet.mark(delivery.closed_through)
+  })
+}
+
+fn run_merger(plan: Plan, thread: Int) {
+  var outlet = Outlet.new(thread - first_merger(plan), publisher(plan), 1)
+  var open = SortedMap<Int, List<List<Row>>>.new()
+  receive_all(thread, delivery => {
+    for parcel in take delivery.parcels {
+      :partial(rows) = take parcel.contents else panic("workers send only partial totals")
+      open.get_or_insert(parcel.window, List.filled(plan.workers, []))[parcel.source] = rows
+    }
+
+    drain_closed(edit open, delivery.closed_through, (window, partials) => {
+      outlet.send(0, window, :whole(whole_window(window * plan.window_length, partials)))
+    })
+
+    outlet.mark(delivery.closed_through)
+  })
+}
+
+// `partials` has each worker's rows.
+fn whole_window(start: Time, take partials: List<List<Row>>) -> Window {
+  loads = partials.map(partial => partial.sum(row => row.count))
+  partial_rows = partials.sum(partial => partial.size)
+  rows = totals.merge_all(partials)
+  Window { start, loads, duplicated_rows: partial_rows - rows.size, rows }
+}
+
+// Puts the mergers' windows back in order.
+fn run_publisher<E>(thread: Int, publish: fn(take Window) fails E) {
+  var waiting = SortedMap<Int, Window>.new()
+  receive_all(thread, delivery => {
+    for parcel in take delivery.parcels {
+      :whole(window) = take parcel.contents else panic("mergers send only whole windows")
+      if waiting.put(parcel.window, window) is not none { panic("a window is merged only once") }
+    }
+
+    drain_closed(edit waiting, delivery.closed_through, (_, window) => publish(window))
+  })
+}
+
+// Removes the windows up to `closed_through`, and passes them to `finish`, oldest first.
+fn drain_closed<T: Owned, E>(
+  edit windows: SortedMap<Int, T>,
+  closed_through: Int,
+  finish: fn(Int, take T) fails E,
+) {
+  while windows.first() is some(oldest) and oldest.key <= closed_through {
+    entry = windows.pop_first() else panic("the oldest window was just seen")
+    finish(entry.key, take entry.value)
+  }
+}

@@ -1,0 +1,68 @@
+// Every window is published once, in order, with the totals that one thread would count.
+import heavykeys { Late, Mailboxes, Plan, Reading, Row, mailboxes }
+import ./harness { Published, Shelf, plain_totals, published_totals, run }
+
+with Published = Shelf.new()
+
+type Few = Int where 1 <= it <= 3
+type Pause = Int where 0 <= it <= 4
+
+data Shape {
+  workers: Few,
+  mergers: Few,
+  length: Few,
+  review_every: Few,
+  batch_size: Few,
+  room: Few,
+}
+
+data Step { sender: Few, pause: Pause, key: Few, value: Int }
+
+test "any plan and any order of threads give the plain totals" (shape: Shape, steps: List<Step>) {
+  plan = Plan {
+    window_length: shape.length * 3,
+    senders: 3,
+    workers: shape.workers,
+    mergers: shape.mergers,
+    review_every: shape.review_every,
+    batch_size: shape.batch_size,
+    queue_size: shape.room,
+    max_open_windows: shape.room,
+  }
+
+  var feeds = List.filled(3, List<Reading>()), time = 0
+  for Step { sender, pause, key, value } in steps {
+    time += pause
+    feeds[sender - 1].push(Reading { time, key, value })
+  }
+
+  with Mailboxes = mailboxes(plan) {
+    simulate(only: [], () => run(plan, (edit sender) => sender.add_all(feeds[sender.index])))
+  }
+
+  expect published_totals() == plain_totals(plan.window_length, feeds.flatten())
+}
+
+test "times at both ends of the range work, and the empty windows between them are skipped" {
+  plan = Plan { window_length: each(1, 1000, Int.max_value()), mergers: 2 }
+  times = [0, 1 << 40, Int.max_value() - 1, Int.max_value()]
+  readings = times.map(time => Reading { time, key: -time, value: time })
+  with Mailboxes = mailboxes(plan) { run(plan, (edit sender) => sender.add_all(readings)) }
+  expect published_totals() == plain_totals(plan.window_length, readings)
+}
+
+test "a late reading is refused, and the sender carries on" {
+  readings = [15, 11, 9, 12].map(time => Reading { time, key: 1, value: time })
+  plan = Plan { window_length: 10 }
+  with Mailboxes = mailboxes(plan) {
+    run(plan, (edit sender) => {
+      expect sender.add_all(readings) fails Late { time: 9, position: 2 }
+      sender.advance_to(0)
+      sender.add(readings[3])
+      sender.advance_to(20)
+      expect sender.add(readings[0]) fails Late { time: 15, position: 0 }
+    })
+  }
+
+  expect published_totals() == [(10, [Row { key: 1, count: 3, sum: 38, min: 11, max: 15 }])]
+}
