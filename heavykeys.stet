@@ -32,7 +32,7 @@ pub data Window {
   duplicated_rows: Int,
 }
 
-// The stage was canceled, or passed a deadline, before it had published every window.
+// The stage was canceled or passed a deadline, or another of its threads failed.
 pub data Stopped {}
 
 Stopped is Shown {
@@ -44,16 +44,17 @@ Stopped is Shown {
 //
 // On each sender's thread it calls `feed` once, and that sender has finished when `feed` returns.
 // On the last thread it calls `publish` for each window that had readings, oldest first.
-pub fn run_thread<E>(thread: Int, feed: fn(edit Sender) fails E, publish: fn(take Window) fails E)
-    fails E | Stopped uses Mailboxes, tasks {
+//
+// If any thread fails or is canceled, they all stop, and just that one reports it. The windows that
+// were published by then are complete, and no others are published.
+pub fn run_thread<E>(
+  thread: Int,
+  feed: fn(edit Sender) fails E | Stopped,
+  publish: fn(take Window) fails E,
+) fails E | Stopped uses Mailboxes, tasks {
   plan = Mailboxes.occupy(thread)
-  if thread < first_worker(plan) {
-    run_sender(plan, thread, feed)
-  } else if thread < first_merger(plan) {
-    run_worker(plan, thread)
-  } else if thread < publisher(plan) {
-    run_merger(plan, thread)
-  } else {
-    run_publisher(thread, publish)
+  run_role(plan, thread, feed, publish) catch problem {
+    // The other threads' failures follow from the first, and could hide it.
+    if shut_all(plan) { fail problem }
   }
 }

@@ -6,9 +6,12 @@ pub port Mailboxes {
   // In each operation, `thread` picks the mailbox from the list.
   internal occupy(thread: Int) -> Plan
   internal address_of(thread: Int) -> Address
-  internal offer(thread: Int, take parcel: Parcel<Contents>) -> Parcel<Contents>?
-  internal mark(thread: Int, source: Size, through: Int)
-  internal collect(thread: Int) -> Delivery<Contents>?
+  internal offer(thread: Int, take parcel: Parcel<Contents>) -> Parcel<Contents>? fails Stopped
+  internal mark(thread: Int, source: Size, through: Int) fails Stopped
+  internal collect(thread: Int) -> Delivery<Contents>? fails Stopped
+
+  // Makes the three above fail from now on. Returns false if they already did.
+  internal shut(thread: Int) -> Bool
 }
 
 pub locked type Mailbox {
@@ -16,6 +19,7 @@ pub locked type Mailbox {
   inbox: Inbox<Contents>,
   address: Address,
   is_occupied: Bool = false,
+  is_shut: Bool = false,
 }
 
 type Contents = readings(List<Entry>) | partial(List<Row>) | whole(Window)
@@ -59,13 +63,16 @@ pub Mailbox is Mailboxes {
 
   fn address_of(self, _thread: Int) -> Address { @address }
 
-  fn offer(edit self, _thread: Int, take parcel: Parcel<Contents>) -> Parcel<Contents>? uses tasks {
+  fn offer(edit self, _thread: Int, take parcel: Parcel<Contents>) -> Parcel<Contents>?
+      fails Stopped uses tasks {
+    if @is_shut { fail Stopped {} }
     refused = @inbox.offer(parcel)
     if refused is none { @address.has_mail.wake_all() }
     refused
   }
 
-  fn mark(edit self, _thread: Int, source: Size, through: Int) uses tasks {
+  fn mark(edit self, _thread: Int, source: Size, through: Int) fails Stopped uses tasks {
+    if @is_shut { fail Stopped {} }
     closed_before = @inbox.closed_through
     @inbox.mark(source, through)
     if @inbox.closed_through > closed_before {
@@ -74,15 +81,34 @@ pub Mailbox is Mailboxes {
     }
   }
 
-  fn collect(edit self, _thread: Int) -> Delivery<Contents>? uses tasks {
+  fn collect(edit self, _thread: Int) -> Delivery<Contents>? fails Stopped uses tasks {
+    if @is_shut { fail Stopped {} }
     delivery = try @inbox.collect()
     @address.has_room.wake_all()
     delivery
   }
+
+  fn shut(edit self, _thread: Int) -> Bool uses tasks {
+    @address.has_mail.wake_all()
+    @address.has_room.wake_all()
+    not replace(edit @is_shut, true)
+  }
+}
+
+// Stops all of a stage's threads. Of those that call this, it returns true for just the first.
+fn shut_all(plan: Plan) -> Bool {
+  if not Mailboxes.shut(0) { return false }
+  for thread in 1..plan.threads() { _ = Mailboxes.shut(thread) }
+  true
 }
 
 // One thread's way to send to the threads of the next layer.
-type Outlet { source: Size, targets: List<Address>, marked_through: Int = no_window }
+type Outlet {
+  source: Size,
+  targets: List<Address>,
+  marked_through: Int = no_window,
+  has_lost_parcel: Bool = false,
+}
 
 fn Outlet.new(source: Size, first_target: Int, target_count: Size) -> Outlet {
   Outlet {
@@ -96,6 +122,8 @@ fn Outlet.send(edit self, target: Int, window: Int, take contents: Contents) fai
   // Every target has to hear this before a wait, or two sources could each wait for the other.
   @mark(window - 1)
 
+  // This stays set if the parcel doesn't get through, in case `feed` catches that and carries on.
+  @has_lost_parcel = true
   address = @targets[target]
   var unsent: Parcel<Contents>? = Parcel { source: @source, window, contents }
   outcome = address.has_room.wait_for_item(() => {
@@ -104,10 +132,13 @@ fn Outlet.send(edit self, target: Int, window: Int, take contents: Contents) fai
   })
 
   if outcome is not :ok(_) { fail Stopped {} }
+  @has_lost_parcel = false
 }
 
 // Tells every target that nothing more will come from here for the windows up to `through`.
-fn Outlet.mark(edit self, through: Int) {
+fn Outlet.mark(edit self, through: Int) fails Stopped {
+  // A marker vouches that its windows are complete. A canceled `feed` may have returned early.
+  if @has_lost_parcel or tasks.is_canceled() { fail Stopped {} }
   if through <= @marked_through { return }
   @marked_through = through
   for address in @targets { Mailboxes.mark(address.thread, @source, through) }

@@ -1,7 +1,24 @@
 // What each kind of thread does.
 part of heavykeys
 
-fn run_sender<E>(plan: Plan, index: Size, feed: fn(edit Sender) fails E) {
+fn run_role<E>(
+  plan: Plan,
+  thread: Int,
+  feed: fn(edit Sender) fails E | Stopped,
+  publish: fn(take Window) fails E,
+) {
+  if thread < first_worker(plan) {
+    run_sender(plan, thread, feed)
+  } else if thread < first_merger(plan) {
+    run_worker(plan, thread)
+  } else if thread < publisher(plan) {
+    run_merger(plan, thread)
+  } else {
+    run_publisher(thread, publish)
+  }
+}
+
+fn run_sender<E>(plan: Plan, index: Size, feed: fn(edit Sender) fails E | Stopped) {
   var sender = Sender {
     index,
     window_length: plan.window_length,

@@ -1,6 +1,6 @@
 // Runs a whole stage as a user would, and keeps what it publishes.
 import cores
-import heavykeys { Plan, Reading, Row, Sender, Window }
+import heavykeys { Plan, Reading, Row, Sender, Stopped, Window }
 import ../stage/plain { plain_rows }
 
 pub locked port Published = Shelf { put, all }
@@ -14,7 +14,7 @@ fn Shelf.put(edit self, take window: Window) { @windows.push(window) }
 fn Shelf.all(self) -> List<Window> { @windows }
 
 // The test provides Mailboxes, since `feed` uses the providers from where it's written.
-pub fn run<E: Copy>(plan: Plan, feed: concurrent fn(edit Sender) fails E) {
+pub fn run<E: Copy>(plan: Plan, feed: concurrent fn(edit Sender) fails E | Stopped) {
   cores.each(plan.threads(), thread => heavykeys.run_thread(thread, feed, Published.put))
 }
 

@@ -1,0 +1,93 @@
+// However a stage ends early, its caller is told, and what it published is complete.
+import cores
+import heavykeys { Mailboxes, Plan, Reading, Stopped, mailboxes, run_thread }
+import tasks
+import ./harness { Published, Shelf, plain_totals, published_totals, run }
+
+const plan = Plan {
+  window_length: 2,
+  senders: 2,
+  workers: 2,
+  mergers: 2,
+  batch_size: 1,
+  queue_size: 1,
+  max_open_windows: 1,
+}
+
+// Each sender has these, for four windows.
+const readings: List<Reading> = List.filled_by(8, time => Reading { time, key: time, value: 1 })
+
+with Published = Shelf.new(), Mailboxes = mailboxes(plan)
+
+data Broken {}
+
+// Returns how many windows were published, and expects them to be the first ones, in full.
+fn complete_windows() -> Int {
+  published = published_totals()
+  expect published == plain_totals(2, readings + readings).first_items(published.size)
+  published.size
+}
+
+test "a feed's failure is the one reported, and its open window is never published" {
+  count = each(0, 3, 8)
+  expect simulate(only: [], () => run(plan, (edit sender) => {
+    sender.add_all(if sender.index == 0 { readings[..] } else { readings[..count] })
+    if sender.index == 1 { fail Broken {} }
+  })) fails Broken {}
+
+  expect complete_windows() <= max(count - 1, 0) / 2
+}
+
+test "a failure to publish stops the stage, even if it's caught on its own thread" {
+  simulate(only: [], () => cores.each(plan.threads(), thread => {
+    run_thread(
+      thread,
+      (edit sender) => sender.add_all(readings),
+      window => {
+        if window.start == 2 { fail Broken {} }
+        Published.put(window)
+      },
+    ) catch Broken(_) {}
+  }))
+
+  expect complete_windows() == 1
+}
+
+test "a deadline is reported, even if the feed takes it for the end of its input" {
+  limit = 10ms * each(0..8) + 5ms
+  expect simulate(only: [], () => tasks.limit_waits(limit, () => run(plan, (edit sender) => {
+    for reading in readings {
+      if tasks.sleep(10ms) is not :woke { return }
+      sender.add(reading)
+    }
+  }))) fails Stopped {}
+
+  expect complete_windows() < 4
+}
+
+test "a canceled sender doesn't close its window" {
+  expect cores.each(plan.threads(), thread => {
+    _ = tasks.limit_waits(
+      if thread == 1 { 1s } else { 1h },
+      () => run_thread(thread, (edit sender) => {
+        sender.add(readings[0])
+        if sender.index == 1 and tasks.sleep(2s) is :woke { sender.add(readings[1]) }
+      }, Published.put),
+    )
+  }) fails Stopped {}
+
+  expect Published.all() == []
+}
+
+test "a sender that gave up on a batch can't go on as if it hadn't" {
+  expect run(plan, (edit sender) => {
+    if sender.index == 0 {
+      _ = tasks.sleep(2s)
+    } else {
+      // This has to wait for the other sender, since it's more than a window ahead.
+      expect tasks.limit_waits(1s, () => sender.add_all(readings)) fails Stopped {}
+    }
+  }) fails Stopped {}
+
+  expect Published.all().all(window => window.start == 0)
+}
