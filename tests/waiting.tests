@@ -1,0 +1,67 @@
+// What a slow or quiet thread does to the others. Time is simulated, so a sleep ends only once all
+// the other threads have done what they can.
+import cores
+import heavykeys { Mailboxes, Plan, Reading, mailboxes, run_thread }
+import tasks
+import ./harness { Published, Shelf, published_totals, run }
+
+locked port Fed = Counter { add, total }
+
+type Counter { count: Int = 0 }
+
+fn Counter.add(edit self) { @count += 1 }
+
+fn Counter.total(self) -> Int { @count }
+
+const plan = Plan { window_length: 1, senders: 2, workers: 2, queue_size: 2, max_open_windows: 2 }
+
+with Published = Shelf.new(), Fed = Counter {}, Mailboxes = mailboxes(plan)
+
+test "a window waits for a quiet sender, and is published as soon as that one moves on" {
+  simulate(only: [], () => run(plan, (edit sender) => {
+    if sender.index == 0 {
+      for time in 0..100 {
+        sender.add(Reading { time, key: time, value: 1 })
+        Fed.add()
+      }
+    } else {
+      _ = tasks.sleep(1h)
+      expect Published.all() == []
+
+      // The other has sent two windows, and is holding a third.
+      expect Fed.total() == 3
+
+      sender.add(Reading { time: 0, key: 0, value: 5 })
+      sender.advance_to(1)
+      _ = tasks.sleep(1h)
+      expect Published.all().map(window => window.rows[0].sum) == [6]
+    }
+  }))
+
+  expect published_totals().size == 100
+}
+
+test "a slow publisher holds the senders back" {
+  cores.each(
+    plan.threads(),
+    thread => run_thread(
+      thread,
+      (edit sender) => {
+        for time in 0..500 {
+          sender.add(Reading { time, key: time, value: 1 })
+          Fed.add()
+        }
+      },
+      window => {
+        if window.start == 0 {
+          _ = tasks.sleep(1h)
+          expect Fed.total() < 60
+        }
+
+        Published.put(window)
+      },
+    ),
+  )
+
+  expect published_totals().size == 500
+}
