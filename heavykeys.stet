@@ -32,6 +32,12 @@ pub data Window {
   duplicated_rows: Int,
 }
 
+// Returns a key's totals, or none if it had no readings in this window.
+pub fn Window.row(self, key: Int) -> Row? {
+  found = try @rows.get(@rows.partition_point(row => row.key < key))
+  if found.key == key { found } else { none }
+}
+
 // The stage was canceled or passed a deadline, or another of its threads failed.
 pub data Stopped {}
 

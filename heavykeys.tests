@@ -23,3 +23,9 @@ test "parcels from two threads all arrive through a small mailbox, before their 
     })
   })
 }
+
+test "a window finds each key's row, and none for the keys around them" {
+  rows = [2, 4].map(key => Row { key, count: 1, sum: 0, min: 0, max: 0 })
+  window = Window { start: 0, rows, loads: [2], duplicated_rows: 0 }
+  expect [1, 2, 3, 4, 5].map(key => window.row(key)) == [none, rows[0], none, rows[1], none]
+}
