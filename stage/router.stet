@@ -4,6 +4,9 @@ import ./plan { Plan }
 import ./spotter { Spotter }
 import ./totals { Entry }
 
+// How many readings ahead a sender asks the processor for, in case they aren't in its cache.
+const prefetch_distance = 128
+
 pub type Time = Int where it >= 0
 
 pub data Reading { time: Time, key: Int, value: Int }
@@ -69,6 +72,7 @@ fn fill_lanes(
   length: Int,
 ) -> (Size, Int?) {
   for at, Reading { time, key, value } in readings {
+    readings.prefetch(at + prefetch_distance)
     if not 0 <= time - start < length { return (at, none) }
     lane = lane_map.lane_of(key)
     edit entries = lanes[lane].entries
