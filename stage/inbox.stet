@@ -20,6 +20,12 @@ pub type Inbox<T: Owned> {
   pub readonly closed_through: Int = no_window,
   delivered_through: Int = no_window,
 }
+  // No window closes before every source has reported on it.
+  claim every marker in @markers { @closed_through <= marker }
+  // Nothing turns up for a window after the receiver has been told that it's closed.
+  claim @delivered_through <= @closed_through
+  claim every parcel in @parcels { parcel.window > @delivered_through }
+  claim @parcels.size <= @capacity
 
 pub fn Inbox.new(sources: Size, capacity: Positive, max_open_windows: Positive) -> Inbox<T> {
   Inbox { capacity, max_open_windows, markers: List.filled(sources, no_window) }
@@ -29,6 +35,20 @@ pub fn Inbox.new(sources: Size, capacity: Positive, max_open_windows: Positive) 
 // parcel is too far ahead of the slowest source.
 pub fn Inbox.offer(edit self, take parcel: Parcel<T>) -> Parcel<T>? {
   require parcel.source < @markers.size, parcel.window > @markers[parcel.source]
+
+  // A parcel is either queued or handed back, and an empty inbox always takes the next window's.
+  claim if result is none {
+    identical(@parcels, old @parcels + [old parcel])
+  } else {
+    identical(result, some(old parcel)) and identical(@parcels, old @parcels)
+  }
+
+  claim if (old @parcels).is_empty() and (old parcel).window == @closed_through + 1 {
+    result is none
+  }
+
+  claim if result is none { (old parcel).window <= @closed_through + @max_open_windows }
+  claim @markers == old @markers and @delivered_through == old @delivered_through
 
   if @parcels.size >= @capacity { return parcel }
   if parcel.window - @max_open_windows > @closed_through { return parcel }
@@ -41,6 +61,15 @@ pub fn Inbox.offer(edit self, take parcel: Parcel<T>) -> Parcel<T>? {
 pub fn Inbox.mark(edit self, source: Size, through: Int) {
   require source < @markers.size, through >= @markers[source]
 
+  claim @markers.size == old @markers.size
+  claim every at, marker in @markers {
+    marker == if at == source { through } else { (old @markers)[at] }
+  }
+
+  // No window stays open once every source has reported on it.
+  claim @markers.has(@closed_through)
+  claim identical(@parcels, old @parcels) and @delivered_through == old @delivered_through
+
   @markers[source] = through
   var slowest = through
   for marker in @markers { slowest = min(slowest, marker) }
@@ -49,6 +78,14 @@ pub fn Inbox.mark(edit self, source: Size, through: Int) {
 
 // Takes everything that has arrived, or returns none if there's nothing new.
 pub fn Inbox.collect(edit self) -> Delivery<T>? {
+  claim @parcels.is_empty() and @delivered_through == @closed_through
+  claim @markers == old @markers and @closed_through == old @closed_through
+  claim if result is some(delivery) {
+    identical(delivery.parcels, old @parcels) and delivery.closed_through == @closed_through
+  } else {
+    (old @parcels).is_empty() and old @delivered_through == @closed_through
+  }
+
   if @parcels.is_empty() and @delivered_through == @closed_through { return none }
   @delivered_through = @closed_through
   Delivery { parcels: replace(edit @parcels, []), closed_through: @closed_through }

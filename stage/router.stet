@@ -85,7 +85,8 @@ fn fill_lanes(
 
 fn Router.dispatch(edit self, lane: Int) {
   if @lanes[lane].entries.is_empty() { return }
-  worker = least_loaded(@lanes[lane].candidates, @plan.workers, worker => @load_of(worker))
+  candidates = @lanes[lane].candidates
+  worker = if candidates.count == 1 { candidates.first } else { least_loaded(candidates, @loads()) }
   entries = replace(edit @lanes[lane].entries, [])
   @lanes[lane].entries.reserve(entries.size)
   @sent[worker] += entries.size
@@ -93,14 +94,23 @@ fn Router.dispatch(edit self, lane: Int) {
 }
 
 // The readings that wait in a worker's own lane count too, since they can't go anywhere else.
-fn Router.load_of(self, worker: Int) -> Int { @sent[worker] + @lanes[worker].entries.size }
+fn Router.loads(self) -> List<Int> {
+  List.filled_by(@plan.workers, worker => @sent[worker] + @lanes[worker].entries.size)
+}
 
 // A tie goes to the worker nearest the key's home.
-fn least_loaded(candidates: Candidates, workers: Int, load_of: fn(Int) -> Int) -> Int {
+fn least_loaded(candidates: Candidates, loads: [Int]) -> Int {
+  require 0 <= candidates.first < loads.size, candidates.count >= 1
+
+  claim any step in 0..candidates.count { result == (candidates.first + step) % loads.size }
+  claim every step in 0..candidates.count {
+    loads[result] <= loads[(candidates.first + step) % loads.size]
+  }
+
   var best = candidates.first
   for step in 1..candidates.count {
-    worker = (candidates.first + step) % workers
-    if load_of(worker) < load_of(best) { best = worker }
+    worker = (candidates.first + step) % loads.size
+    if loads[worker] < loads[best] { best = worker }
   }
 
   best

@@ -91,7 +91,7 @@ test "routing stops at a reading from another window" {
 
 test "the least loaded candidate is chosen, and never a worker outside them" {
   loads = [4, 0, 9, 5, 4]
-  expect least_loaded(Candidates { first: 2, count: 1 }, 5, worker => loads[worker]) == 2
-  expect least_loaded(Candidates { first: 2, count: 4 }, 5, worker => loads[worker]) == 4
-  expect least_loaded(Candidates { first: 2, count: 5 }, 5, worker => loads[worker]) == 1
+  expect least_loaded(Candidates { first: 2, count: 1 }, loads) == 2
+  expect least_loaded(Candidates { first: 2, count: 4 }, loads) == 4
+  expect least_loaded(Candidates { first: 2, count: 5 }, loads) == 1
 }

@@ -7,10 +7,21 @@ pub type Sketch {
   pub readonly seen: Int = 0,
   pub readonly counts: Map<Int, Int> = Map(),
 }
+  claim @counts.size <= @capacity
+  claim every _, count in @counts { count > 0 }
 
 pub fn Sketch.new(capacity: Size) -> Sketch { Sketch { capacity } }
 
+spec fn Sketch.estimate(self, key: Int) -> Int { @counts.get(key) else 0 }
+
 pub fn Sketch.add(edit self, key: Int) {
+  // Only the key that appeared can gain, and only by one.
+  claim every other: Int {
+    @estimate(other) <= (old self).estimate(other) + Int(other == key)
+  }
+
+  claim @seen == old @seen + 1
+
   @seen += 1
   if edit @counts.get(key) is some(count) {
     count += 1

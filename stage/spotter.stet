@@ -68,6 +68,13 @@ pub fn Spotter.review(edit self) {
 fn spread_for(plan: Plan, count: Int, seen: Int, was_heavy: Bool) -> Int {
   require 0 <= count <= seen
 
+  spec is_over = count * 1000 > plan.heavy_per_mille * seen
+  spec has_cooled = count * 2000 <= plan.heavy_per_mille * seen
+  spec can_spread = plan.workers > 1 and plan.max_spread > 1
+
+  claim (result > 1) == (can_spread and (is_over or (was_heavy and not has_cooled)))
+  claim 1 <= result <= plan.workers and result <= plan.max_spread
+
   weight = if was_heavy { 2 * count } else { count }
   if weight * 1000 <= plan.heavy_per_mille * seen { return 1 }
   wanted = (candidates_per_fair_share * plan.workers * count).ceil_div(seen)
