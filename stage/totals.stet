@@ -9,10 +9,28 @@ pub data Row { key: Int, count: Int, sum: i128, min: Int, max: Int }
 // One worker's totals for one window. An open-addressed table was no faster than a Map, up to tens
 // of thousands of keys for each worker.
 pub type Tally { rows: Map<Int, Row> = Map() }
+  claim every key, row in @rows { row.key == key }
 
 pub fn Tally.new() -> Tally { Tally {} }
 
+spec fn Tally.count_of(self, key: Int) -> Int {
+  if @rows.get(key) is some(row) { row.count } else { 0 }
+}
+
+spec fn Tally.sum_of(self, key: Int) -> Int {
+  if @rows.get(key) is some(row) { row.sum } else { 0 }
+}
+
 pub fn Tally.add(edit self, entries: [Entry]) {
+  claim every key: Int {
+    @count_of(key) == (old self).count_of(key) + entries.count(e => e.key == key)
+  }
+
+  claim every key: Int {
+    @sum_of(key)
+      == (old self).sum_of(key) + entries.sum(e => if e.key == key { e.value } else { 0 })
+  }
+
   for Entry { key, value } in entries {
     edit row = @rows.get_or_insert(key, Row { key, count: 0, sum: 0, min: value, max: value })
     row.count += 1
@@ -42,9 +60,33 @@ pub fn merge_all(take partials: List<List<Row>>) -> List<Row> {
 }
 
 fn merge(left: [Row], right: [Row]) -> List<Row> {
+  claim every key: Int {
+    count_in(result, key) == count_in(left, key) + count_in(right, key)
+  }
+
+  claim every key: Int {
+    sum_in(result, key) == sum_in(left, key) + sum_in(right, key)
+  }
+
+  claim if is_in_order(left) and is_in_order(right) { is_in_order(result) }
+
   var merged = List<Row>(), i = 0, j = 0
   merged.reserve(left.size + right.size)
   while i < left.size and j < right.size {
+    invariant every key: Int {
+      count_in(merged, key) == count_in(left[..i], key) + count_in(right[..j], key)
+    }
+
+    invariant every key: Int {
+      sum_in(merged, key) == sum_in(left[..i], key) + sum_in(right[..j], key)
+    }
+
+    invariant if is_in_order(left) and is_in_order(right) {
+      is_in_order(merged) and every row in merged {
+        (i == left.size or row.key < left[i].key) and (j == right.size or row.key < right[j].key)
+      }
+    }
+
     if left[i].key < right[j].key {
       merged.push(left[i])
       i += 1
@@ -71,4 +113,17 @@ fn combine(a: Row, b: Row) -> Row {
     min: min(a.min, b.min),
     max: max(a.max, b.max),
   }
+}
+
+spec fn count_in(rows: [Row], key: Int) -> Int {
+  rows.sum(row => if row.key == key { row.count } else { 0 })
+}
+
+spec fn sum_in(rows: [Row], key: Int) -> Int {
+  rows.sum(row => if row.key == key { row.sum } else { 0 })
+}
+
+// No key has two rows, either.
+spec fn is_in_order(rows: [Row]) -> Bool {
+  every at in 1..rows.size { rows[at - 1].key < rows[at].key }
 }
