@@ -107,7 +107,8 @@ type Outlet {
   source: Size,
   targets: List<Address>,
   marked_through: Int = no_window,
-  has_lost_parcel: Bool = false,
+  // Once a call has failed, every later one does, in case `feed` catches that and carries on.
+  is_broken: Bool = false,
 }
 
 fn Outlet.new(source: Size, first_target: Int, target_count: Size) -> Outlet {
@@ -122,8 +123,6 @@ fn Outlet.send(edit self, target: Int, window: Int, take contents: Contents) fai
   // Every target has to hear this before a wait, or two sources could each wait for the other.
   @mark(window - 1)
 
-  // This stays set if the parcel doesn't get through, in case `feed` catches that and carries on.
-  @has_lost_parcel = true
   address = @targets[target]
   var unsent: Parcel<Contents>? = Parcel { source: @source, window, contents }
   outcome = address.has_room.wait_for_item(() => {
@@ -131,14 +130,17 @@ fn Outlet.send(edit self, target: Int, window: Int, take contents: Contents) fai
     if unsent is none { true } else { none }
   })
 
-  if outcome is not :ok(_) { fail Stopped {} }
-  @has_lost_parcel = false
+  if outcome is not :ok(_) {
+    @is_broken = true
+    fail Stopped {}
+  }
 }
 
 // Tells every target that nothing more will come from here for the windows up to `through`.
 fn Outlet.mark(edit self, through: Int) fails Stopped {
   // A marker vouches that its windows are complete. A canceled `feed` may have returned early.
-  if @has_lost_parcel or tasks.is_canceled() { fail Stopped {} }
+  if tasks.is_canceled() { @is_broken = true }
+  if @is_broken { fail Stopped {} }
   if through <= @marked_through { return }
   @marked_through = through
   for address in @targets { Mailboxes.mark(address.thread, @source, through) }

@@ -91,3 +91,15 @@ test "a sender that gave up on a batch can't go on as if it hadn't" {
 
   expect Published.all().all(window => window.start == 0)
 }
+
+test "a batch that's dropped after a deadline has passed isn't forgotten" {
+  expect run(plan, (edit sender) => {
+    sender.add(readings[0])
+    tasks.limit_waits(1s, () => {
+      _ = tasks.sleep(2s)
+      expect sender.add(readings[1]) fails Stopped {}
+    })
+  }) fails Stopped {}
+
+  expect Published.all() == []
+}
