@@ -19,3 +19,14 @@
 5. If the stage is stopped or something fails, the caller is told, and no incomplete window is
    published.
 6. A slow thread makes the others wait. It doesn't make memory grow without limit, or hang them.
+
+## Other rules
+- Each sender decides for itself which keys are heavy, from a sample of its readings since its last
+  review. So a key near the threshold may fall on either side, and a change can take two reviews to
+  be noticed. Reviews go by readings and not by time.
+- A heavy key's candidates are its home worker and the ones after it. There are four times its share
+  of the workers, rounded up, and at least two, as far as `workers` and `max_spread` allow.
+- The same readings and plan always give the same totals and loads, however the threads are timed.
+- Once a sender has failed with `Stopped`, it closes no more windows, even if `feed` catches that.
+- It's a panic to run a thread twice with one set of mailboxes, or with a number outside the plan.
+  If fewer than `plan.threads()` are started, they wait forever.
