@@ -7,10 +7,11 @@ part mail, roles, sender
 
 import sorted { SortedMap }
 import tasks
+import ./stage/batch { Batch, Entry }
 import ./stage/inbox { Delivery, Inbox, Parcel, last_window, no_window }
 import ./stage/plan as plans { first_merger, first_worker, publisher }
 import ./stage/router { Router }
-import ./stage/totals { Entry, Tally }
+import ./stage/totals { Tally }
 
 pub type Plan = plans.Plan
 pub type PerMille = plans.PerMille

@@ -37,8 +37,14 @@ fn run_worker(plan: Plan, thread: Int) {
   var open = SortedMap<Int, Tally>.new()
   receive_all(thread, delivery => {
     for parcel in delivery.parcels {
-      :readings(entries) = parcel.contents else panic("senders send only readings")
-      open.get_or_insert(parcel.window, Tally.new()).add(entries)
+      :readings(batch) = parcel.contents else panic("senders send only readings")
+      edit tally = open.get_or_insert(parcel.window, Tally.new())
+      tally.add(batch.wide)
+      if batch.heavy_key is some(key) {
+        if not batch.values.is_empty() { tally.add_row(totals.row_of(key, batch.values)) }
+      } else {
+        for at, key in batch.keys { tally.add([Entry { key, value: batch.values[at] }]) }
+      }
     }
 
     drain_closed(edit open, delivery.closed_through, (window, tally) => {

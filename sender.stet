@@ -61,7 +61,7 @@ fn Sender.close_through(edit self, window: Int) {
 }
 
 fn Sender.send_batches(edit self) {
-  while take @router.next_batch() is some(batch) {
-    @outlet.send(batch.worker, @window, :readings(take batch.entries))
+  while take @router.next_shipment() is some(shipment) {
+    @outlet.send(shipment.worker, @window, :readings(take shipment.batch))
   }
 }

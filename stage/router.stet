@@ -1,8 +1,8 @@
 // The pure half of a sender. It gathers readings into batches, and picks a worker for each batch.
+import ./batch { Batch }
 import ./lanes { LaneMap, home_of }
 import ./plan { Plan }
 import ./spotter { Spotter }
-import ./totals { Entry }
 
 // How many readings ahead a sender asks the processor for, in case they aren't in its cache.
 const prefetch_distance = 128
@@ -10,13 +10,13 @@ const prefetch_distance = 128
 pub type Time = Int where it >= 0
 
 pub data Reading { time: Time, key: Int, value: Int }
-pub data Batch { worker: Int, entries: List<Entry> }
+pub data Shipment { worker: Int, batch: Batch }
 
 // The `count` workers from `first` on, wrapping round. An ordinary lane has just one. A heavy key's
 // always start at its home, so senders that disagree about its share still pick the same workers.
 data Candidates { first: Int, count: Int }
 
-type Lane { candidates: Candidates, entries: List<Entry> = [] }
+type Lane { candidates: Candidates, batch: Batch = Batch {} }
 
 pub type Router {
   plan: Plan,
@@ -26,7 +26,7 @@ pub type Router {
   // The readings that each worker has been sent. They're halved at each review, so that a worker
   // that was swamped an hour ago isn't avoided now.
   sent: List<Int>,
-  ready: Deque<Batch> = Deque(),
+  ready: Deque<Shipment> = Deque(),
 }
 
 pub fn Router.new(plan: Plan, seed: Int) -> Router {
@@ -58,7 +58,7 @@ pub fn Router.flush(edit self) {
   for lane in 0..@lanes.size { @dispatch(lane) }
 }
 
-pub fn Router.next_batch(edit self) -> Batch? { @ready.pop_front() }
+pub fn Router.next_shipment(edit self) -> Shipment? { @ready.pop_front() }
 
 pub fn Router.heavy_keys(self) -> List<Int> { @spotter.heavy.keys().sorted() }
 
@@ -75,27 +75,27 @@ fn fill_lanes(
     readings.prefetch(at + prefetch_distance)
     if not 0 <= time - start < length { return (at, none) }
     lane = lane_map.lane_of(key)
-    edit entries = lanes[lane].entries
-    entries.push(Entry { key, value })
-    if entries.size == batch_size { return (at + 1, lane) }
+    edit batch = lanes[lane].batch
+    batch.push(key, value)
+    if batch.size() == batch_size { return (at + 1, lane) }
   }
 
   (readings.size, none)
 }
 
 fn Router.dispatch(edit self, lane: Int) {
-  if @lanes[lane].entries.is_empty() { return }
+  if @lanes[lane].batch.size() == 0 { return }
   candidates = @lanes[lane].candidates
   worker = if candidates.count == 1 { candidates.first } else { least_loaded(candidates, @loads()) }
-  entries = replace(edit @lanes[lane].entries, [])
-  @lanes[lane].entries.reserve(entries.size)
-  @sent[worker] += entries.size
-  @ready.push_back(Batch { worker, entries })
+  successor = @lanes[lane].batch.successor()
+  batch = replace(edit @lanes[lane].batch, successor)
+  @sent[worker] += batch.size()
+  @ready.push_back(Shipment { worker, batch })
 }
 
 // The readings that wait in a worker's own lane count too, since they can't go anywhere else.
 fn Router.loads(self) -> List<Int> {
-  List.filled_by(@plan.workers, worker => @sent[worker] + @lanes[worker].entries.size)
+  List.filled_by(@plan.workers, worker => @sent[worker] + @lanes[worker].batch.size())
 }
 
 // A tie goes to the worker nearest the key's home.
@@ -124,7 +124,10 @@ fn Router.review(edit self) {
 
   @spotter.review()
   for key, count in @spotter.heavy {
-    @lanes.push(Lane { candidates: Candidates { first: home_of(key, workers), count } })
+    @lanes.push(Lane {
+      candidates: Candidates { first: home_of(key, workers), count },
+      batch: Batch { heavy_key: key },
+    })
   }
 
   @lane_map = LaneMap.new(workers, @spotter.heavy.keys())

@@ -1,4 +1,6 @@
 import random
+import ./batch { Entry, entries_of }
+import ./plain_router { PlainBatch, plain_batches }
 
 const stadium = 7
 
@@ -6,12 +8,24 @@ type FewKeys = Int where 0 <= it < 5
 type Small = Int where 1 <= it <= 6
 
 // Routes readings of these keys, with their positions as values, and returns all the batches.
-fn Router.batches_for(edit self, keys: [Int]) -> List<Batch> {
+fn Router.batches_for(edit self, keys: [Int]) -> List<PlainBatch> {
   readings = List.filled_by(keys.size, at => Reading { time: 0, key: keys[at], value: at })
-  var at = 0, batches = List<Batch>()
-  while at < readings.size { at += @route(readings[at..], 0, 1) }
+  @route_all(readings, max(readings.size, 1))
+}
+
+// Hands the readings over in slices of that size, and returns all the batches.
+fn Router.route_all(edit self, readings: [Reading], slice_size: Int) -> List<PlainBatch> {
+  for slice in readings.chunks(slice_size) {
+    var at = 0
+    while at < slice.size { at += @route(slice[at..], 0, 1) }
+  }
+
   @flush()
-  while @next_batch() is some(batch) { batches.push(batch) }
+  var batches = List<PlainBatch>()
+  while @next_shipment() is some(shipment) {
+    batches.push(PlainBatch { worker: shipment.worker, entries: entries_of(shipment.batch) })
+  }
+
   batches
 }
 
@@ -20,11 +34,11 @@ fn traffic(size: Size, stadium_percent: Int) -> List<Int> {
   List.filled_by(size, _ => if rng.below(100) < stadium_percent { stadium } else { rng.below(999) })
 }
 
-fn holders(batches: [Batch], key: Int) -> Set<Int> {
+fn holders(batches: [PlainBatch], key: Int) -> Set<Int> {
   Set.of(batches.filter(batch => batch.entries.any(e => e.key == key)).map(batch => batch.worker))
 }
 
-fn busiest_load(batches: [Batch]) -> Int {
+fn busiest_load(batches: [PlainBatch]) -> Int {
   var loads = Map<Int, Int>()
   for batch in batches { loads.get_or_insert(batch.worker, 0) += batch.entries.size }
   loads.values().max() else 0
@@ -46,6 +60,35 @@ test "each reading is in one batch, and no key has more holders than the plan al
   expect entries == List.filled_by(keys.size, at => Entry { key: keys[at], value: at })
   expect batches.all(batch => 1 <= batch.entries.size <= batch_size and batch.worker < workers)
   for key in keys { expect holders(batches, key).size <= max_spread }
+}
+
+// Neither the order of the batches nor the order within one makes any difference to a worker.
+fn in_order(batches: [PlainBatch]) -> List<(Int, List<(Int, Int)>)> {
+  batches.map(batch => (batch.worker, batch.entries.map(e => (e.key, e.value)).sorted())).sorted()
+}
+
+test "the batches and their workers are those of the plain router" (seed: u32) {
+  var rng = random.new(seed)
+  plan = Plan {
+    window_length: 1,
+    workers: [1, 2, 4, 7, 40][rng.below(5)],
+    heavy_per_mille: [5, 50, 200][rng.below(3)],
+    review_every: [7, 500, 1500][rng.below(3)],
+    batch_size: [1, 9, 100, 1100][rng.below(4)],
+  }
+
+  // The stadium comes and goes, a few other towers are busy, and now and then a value is wide.
+  (percent, wide_gap) = (rng.below(101), [1, 3, 200, 5000][rng.below(4)])
+  readings = List.filled_by(5000, at => Reading {
+    time: 0,
+    key: if at < 3500 and rng.below(100) < percent { 0 } else { rng.below(1 << rng.below(12)) },
+    value: if rng.below(wide_gap) == 0 { [-1, 65_536][at % 2] } else { rng.below(65_536) },
+  })
+
+  var router = Router.new(plan, 0)
+  batches = router.route_all(readings, [3, 100, 1003, 5000][rng.below(4)])
+  entries = readings.map(reading => Entry { key: reading.key, value: reading.value })
+  expect in_order(batches) == in_order(plain_batches(plan, entries))
 }
 
 test "only the stadium is spread, and it goes home after cooling" {

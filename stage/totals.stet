@@ -1,7 +1,5 @@
 // The arithmetic of the stage: a worker's running totals, and the merging of several workers'.
-
-// A reading on its way to a worker. Its batch says which window it belongs to.
-pub data Entry { key: Int, value: Int }
+import ./batch { Entry }
 
 // The totals of one key. The sum has 128 bits, so that it's exact whatever the values are.
 pub data Row { key: Int, count: Int, sum: i128, min: Int, max: Int }
@@ -38,6 +36,36 @@ pub fn Tally.add(edit self, entries: [Entry]) {
     row.min = min(row.min, value)
     row.max = max(row.max, value)
   }
+}
+
+// Adds totals that were counted some other way.
+pub fn Tally.add_row(edit self, more: Row) {
+  if edit @rows.get(more.key) is some(row) {
+    row = combine(row, more)
+  } else {
+    @rows[more.key] = more
+  }
+}
+
+// Returns the totals of one key's values.
+pub simd fn row_of(key: Int, values: [u16]) -> Row {
+  require not values.is_empty()
+
+  var sum: i128 = 0, least = values[0], greatest = values[0]
+
+  // This many values can't overflow 32 bits, and a vector holds twice as many of those as of Ints.
+  for chunk in values.chunks(65_536) {
+    var chunk_sum: u32 = 0
+    for value in chunk {
+      chunk_sum +%= u32(value)
+      least = min(least, value)
+      greatest = max(greatest, value)
+    }
+
+    sum += chunk_sum
+  }
+
+  Row { key, count: values.size, sum, min: least, max: greatest }
 }
 
 // Workers do the sorting, since there are more of them than there are mergers.

@@ -25,4 +25,14 @@ test "extreme keys keep their order, and extreme values their exact sum" {
   ]
 }
 
+test "one key's values give its plain row, in one part or two" (first: u16, rest: List<u16>) {
+  values = [first] + rest
+  var tally = Tally.new()
+  tally.add_row(row_of(7, [first]))
+  if not rest.is_empty() { tally.add_row(row_of(7, rest)) }
+  expect tally.sorted_rows() == [row_of(7, values)]
+  expect tally.sorted_rows() == plain_rows(values.map(value => (7, Int(value))))
+}
+
+expect row_of(7, List.filled(140_000, u16(65_535))).sum == 140_000 * 65_535
 expect merge_all([]) == []
