@@ -1,0 +1,203 @@
+// Gives each of a worker's keys a place, which is a small number. It lasts from one window to the
+// next, so a key that keeps appearing is only inserted and sorted once.
+//
+// Most keys are found by a perfect hash, which needs no probing and so no unpredictable branch. A
+// key's hash picks a bucket, and that bucket's pilot was chosen to send its keys to free places.
+// Keys that came since the last `rebuild`, or that no pilot suited, are in a Map.
+
+pub type Place = u32
+
+// A rebuild costs about as much for each key as this many lookups in the Map. Waiting until that
+// much has been lost keeps rebuilds from ever costing more than the lookups did.
+const misses_per_key = 3
+const misses_per_rebuild = 1000
+
+pub type Directory {
+  hash: PerfectHash = PerfectHash {},
+  // The key at each place. A free place has a key that `hash` sends elsewhere, so it never matches.
+  keys: List<Int> = [],
+  overflow: Map<Int, Place> = Map(),
+  // The places that are in use. The first `sorted` of them are in order of key.
+  in_use: List<Place> = [],
+  sorted: Size = 0,
+  misses: Int = 0,
+}
+
+type PerfectHash {
+  multiplier: u64 = 1,
+  bucket_shift: Int where 1 <= it <= 63 = 63,
+  pilots: List<u8> = [0, 0],
+  places: u32 = 0,
+}
+
+pub fn Directory.new() -> Directory { Directory {} }
+
+// Every place is below this.
+pub fn Directory.places(self) -> Size { @keys.size }
+
+pub fn Directory.key_count(self) -> Size { @in_use.size }
+
+pub fn Directory.key_at(self, place: Place) -> Int { @keys[place] }
+
+// Finds each key's place, and gives one to those that are new.
+pub fn Directory.look_up(edit self, keys: [Int], edit places: [Place]) {
+  require places.size == keys.size
+
+  var at = 0
+  loop {
+    at += look_up_hashed(@hash, @keys, keys[at..], edit places[at..])
+    if at == keys.size { return }
+    @misses += 1
+    places[at] = @overflow.get_or_insert_by(keys[at], () => {
+      @in_use.push(Place(@keys.size))
+      @keys.push(keys[at])
+      Place(@keys.size - 1)
+    })
+
+    at += 1
+  }
+}
+
+// Stops at the first key that the perfect hash doesn't find, and returns how many it did.
+simd fn look_up_hashed(hash: PerfectHash, known: [Int], keys: [Int], edit places: [Place]) -> Size {
+  require places.size == keys.size
+
+  for at, key in keys {
+    mixed = hash.mix(key)
+    place = hash.place_of(mixed, hash.pilots[hash.bucket_of(mixed)])
+    if place >= known.size or known[place] != key { return at }
+    places[at] = place
+  }
+
+  keys.size
+}
+
+// Returns the places that are in use, in order of key.
+pub fn Directory.in_order(self) -> [Place] {
+  if @sorted < @in_use.size { panic("the directory is sorted after it gets new keys") }
+  @in_use
+}
+
+// Call this before `in_order`.
+pub fn Directory.sort(edit self) {
+  var newcomers = @in_use.split_off(@sorted)
+  newcomers.sort_by_int(place => @keys[place])
+
+  // Merging from the back needs no second list.
+  var older = @sorted
+  @in_use.extend(newcomers)
+  for earlier in reverse 0..newcomers.size {
+    while older > 0 and @keys[@in_use[older - 1]] > @keys[newcomers[earlier]] {
+      @in_use[older + earlier] = @in_use[older - 1]
+      older -= 1
+    }
+
+    @in_use[older + earlier] = newcomers[earlier]
+  }
+
+  @sorted = @in_use.size
+}
+
+pub fn Directory.is_worth_rebuilding(self) -> Bool {
+  @misses > misses_per_key * @key_count() + misses_per_rebuild
+}
+
+// Forgets the keys at the places that aren't wanted, and makes a perfect hash of the others.
+// Returns where each of those was, in order of key. `in_order` says where they are now.
+pub fn Directory.rebuild(edit self, is_wanted: fn(Place) -> Bool) -> List<Place> {
+  @sort()
+  before = @in_order().filter(is_wanted)
+  keys = before.map(place => @keys[place])
+
+  // Keys that one multiplier crowds into a few buckets get another the next time.
+  multiplier = @hash.multiplier *% 0x9e37_79b9_7f4a_7c15
+  self = Directory {}
+  @hash = PerfectHash.new(keys, multiplier)
+  @fill(keys)
+  before
+}
+
+// Gives places to these keys, which are in order.
+fn Directory.fill(edit self, keys: [Int]) {
+  first = keys.first() else return
+
+  // The first key marks the free places, as well as its own.
+  @keys = List.filled(@hash.places, first)
+  @in_use = List.filled(keys.size, 0)
+  @sorted = keys.size
+  for rank, key in keys {
+    mixed = @hash.mix(key)
+    var place = @hash.place_of(mixed, @hash.pilots[@hash.bucket_of(mixed)])
+    is_taken = rank > 0 and (place == @in_use[0] or @keys[place] != first)
+    if is_taken {
+      place = Place(@keys.size)
+      @keys.push(key)
+      @overflow[key] = place
+    }
+
+    @keys[place] = key
+    @in_use[rank] = place
+  }
+}
+
+inline fn PerfectHash.mix(self, key: Int) -> u64 { u64.wrap(key) *% @multiplier }
+
+inline fn PerfectHash.bucket_of(self, mixed: u64) -> Int { Int(mixed >> @bucket_shift) }
+
+inline fn PerfectHash.place_of(self, mixed: u64, pilot: u8) -> Place {
+  piloted = u32.wrap(mixed ^ (mixed >> 32)) *% (2 * u32(pilot) + 1)
+  Place((u64(piloted) * u64(@places)) >> 32)
+}
+
+// Picks pilots that keep these keys apart. That's only for speed, and may fail for a few of them.
+fn PerfectHash.new(keys: [Int], multiplier: u64) -> PerfectHash {
+  // With about two keys in a bucket and a ninth of the places free, a pilot takes a few tries.
+  bucket_bits = u64(keys.size * 2 / 5).bit_width().clamp(1, 63)
+  var hash = PerfectHash {
+    multiplier,
+    bucket_shift: 64 - bucket_bits,
+    pilots: List.filled(1 << bucket_bits, 0),
+    places: u32(keys.size + keys.size / 8),
+  }
+
+  // A counting sort brings each bucket's keys together, from `starts[bucket]` on.
+  var starts = List.filled(hash.pilots.size + 1, u32(0)), mixes = List.filled(keys.size, u64(0))
+  for key in keys { starts[hash.bucket_of(hash.mix(key))] += 1 }
+  for bucket in 1..starts.size { starts[bucket] += starts[bucket - 1] }
+  for key in keys {
+    edit start = starts[hash.bucket_of(hash.mix(key))]
+    start -= 1
+    mixes[start] = hash.mix(key)
+  }
+
+  // The fullest buckets go first, while most places are free.
+  var buckets = List.filled_by(hash.pilots.size, bucket => u32(bucket))
+  buckets.sort_by_int(bucket => Int(starts[bucket]) - starts[bucket + 1])
+  var is_taken = List.filled(hash.places, false)
+  for bucket in buckets {
+    hash.pilots[bucket] = hash.take_places(mixes[starts[bucket]..starts[bucket + 1]], edit is_taken)
+  }
+
+  hash
+}
+
+// Returns a pilot that sends all of a bucket's keys to free places, and takes those, if there is
+// one.
+fn PerfectHash.take_places(self, bucket: [u64], edit is_taken: [Bool]) -> u8 {
+  for number in 0..256 {
+    pilot = u8(number)
+    var clashes = 0
+    for mixed in bucket { clashes += Int(is_taken[@place_of(mixed, pilot)]) }
+    if clashes > 0 { continue }
+
+    // They may still clash with each other.
+    for mixed in bucket {
+      clashes += Int(replace(edit is_taken[@place_of(mixed, pilot)], true))
+    }
+
+    if clashes == 0 { return pilot }
+    for mixed in bucket { is_taken[@place_of(mixed, pilot)] = false }
+  }
+
+  0
+}

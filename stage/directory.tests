@@ -1,0 +1,59 @@
+import random
+
+type Step = look_up(List<Int>) | rebuild | keep_even
+
+fn Directory.places_of(edit self, keys: [Int]) -> List<Place> {
+  var places = List.filled(keys.size, Place(0))
+  @look_up(keys, edit places)
+  places
+}
+
+test "each key keeps a place of its own, and the places are listed in order of key" (
+  steps: List<Step>,
+) {
+  var directory = Directory.new(), model = Map<Int, Place>()
+  for step in steps {
+    if step is :look_up(keys) {
+      for at, place in directory.places_of(keys) {
+        expect model.get_or_insert(keys[at], place) == place
+      }
+    } else {
+      kept = model.keys().filter(key => step is :rebuild or key % 2 == 0).sorted()
+      before = kept.map(key => model[key])
+      expect directory.rebuild(place => before.has(place)) == before
+      model = Map.of(kept, key => (key, directory.places_of([key])[0]))
+    }
+
+    directory.sort()
+    expect directory.in_order() == model.keys().sorted().map(key => model[key])
+    expect model.all((key, place) => directory.key_at(place) == key)
+  }
+}
+
+test "after a rebuild, the perfect hash finds nearly every key" {
+  var rng = random.new(1), directory = Directory.new()
+  stride = each(0, 1, 1000, 1 << 32, 1 << 48)
+  keys = List.filled_by(each(5000, 8000), at => if stride == 0 {
+    Int.wrap(rng.next())
+  } else {
+    at * stride
+  })
+
+  for _ in 0..4 { _ = directory.places_of(keys) }
+  expect directory.is_worth_rebuilding()
+
+  _ = directory.rebuild(_ => true)
+  expect directory.places_of(keys).map(place => directory.key_at(place)) == keys
+  expect directory.misses <= keys.size / 100
+}
+
+test "keys that all fall in one bucket are still told apart" {
+  // The first rebuild's multiplier turns these into 1, 2, 3 and so on.
+  keys = List.filled_by(500, at => Int.wrap(u64(at + 1) *% 0xf1de_83e1_9937_733d))
+  var directory = Directory.new()
+  _ = directory.places_of(keys)
+  _ = directory.rebuild(_ => true)
+  expect directory.overflow.size == 499
+  expect directory.places_of(keys).map(place => directory.key_at(place)) == keys
+  expect directory.key_count() == 500
+}
