@@ -7,11 +7,12 @@ part mail, roles, sender
 
 import sorted { SortedMap }
 import tasks
-import ./stage/batch { Batch, Entry }
+import ./stage/batch { Batch }
 import ./stage/inbox { Delivery, Inbox, Parcel, last_window, no_window }
+import ./stage/ledger { Ledger }
 import ./stage/plan as plans { first_merger, first_worker, publisher }
 import ./stage/router { Router }
-import ./stage/totals { Tally }
+import ./stage/totals
 
 pub type Plan = plans.Plan
 pub type PerMille = plans.PerMille

@@ -34,22 +34,16 @@ fn run_sender<E>(plan: Plan, index: Size, feed: fn(edit Sender) fails E | Stoppe
 // worker that had nothing for a window reports on it by its marker alone.
 fn run_worker(plan: Plan, thread: Int) {
   var outlet = Outlet.new(thread - first_worker(plan), first_merger(plan), plan.mergers)
-  var open = SortedMap<Int, Tally>.new()
+  var ledger = Ledger.new()
   receive_all(thread, delivery => {
-    for parcel in delivery.parcels {
+    for parcel in take delivery.parcels {
       :readings(batch) = parcel.contents else panic("senders send only readings")
-      edit tally = open.get_or_insert(parcel.window, Tally.new())
-      tally.add(batch.wide)
-      if batch.heavy_key is some(key) {
-        if not batch.values.is_empty() { tally.add_row(totals.row_of(key, batch.values)) }
-      } else {
-        for at, key in batch.keys { tally.add([Entry { key, value: batch.values[at] }]) }
-      }
+      ledger.add(parcel.window, batch, delivery.closed_through)
     }
 
-    drain_closed(edit open, delivery.closed_through, (window, tally) => {
-      outlet.send(window % plan.mergers, window, :partial(tally.sorted_rows()))
-    })
+    while take ledger.close_next(delivery.closed_through) is some((window, rows)) {
+      outlet.send(window % plan.mergers, window, :partial(rows))
+    }
 
     outlet.mark(delivery.closed_through)
   })

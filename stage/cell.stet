@@ -1,0 +1,33 @@
+// A key's totals in 8 bytes, for up to 255 values that each fit in 16 bits. A worker's cells fit in
+// its core's cache, where its rows, at 48 bytes each, wouldn't.
+import ./totals { Row }
+
+// `count_and_sum` has the count above this bit. The sum of 255 values can't reach it.
+const count_shift = 24
+const max_count = 255
+
+pub type Cell { count_and_sum: u32, min: u16, max: u16 }
+
+pub const empty_cell = Cell { count_and_sum: 0, min: 65_535, max: 0 }
+
+pub inline fn Cell.is_empty(self) -> Bool { @count_and_sum == 0 }
+
+pub inline fn Cell.is_full(self) -> Bool { @count_and_sum >= max_count << count_shift }
+
+pub inline fn Cell.add(edit self, value: u16) {
+  require not @is_full()
+
+  @count_and_sum += (1 << count_shift) + u32(value)
+  @min = min(@min, value)
+  @max = max(@max, value)
+}
+
+pub inline fn Cell.row(self, key: Int) -> Row {
+  Row {
+    key,
+    count: @count_and_sum >> count_shift,
+    sum: @count_and_sum % (1 << count_shift),
+    min: @min,
+    max: @max,
+  }
+}
