@@ -1,7 +1,7 @@
 // Decides which of a sender's keys are heavy, and how many workers each of them gets.
 import random
 import ./plan { Plan }
-import ./sketch { Sketch }
+import ./sketch { Counter, Sketch }
 
 // Readings are sampled so that a key at the threshold is seen about this often between reviews.
 // That estimates its share to within a tenth or so, and keeps the sketch out of the hot loop.
@@ -14,12 +14,17 @@ const counters_per_heavy_key = 8
 // A heavy key gets enough candidates that each needs to take only a quarter of a fair load.
 const candidates_per_fair_share = 4
 
+// The sketch is quicker if it's given many keys in a row.
+const samples_at_once = 512
+
 pub type Spotter {
   plan: Plan,
   sketch: Sketch,
   rng: random.Rng,
   mean_gap: Int,
   until_sample: Int = 0,
+  // Sampled keys that the sketch hasn't seen yet.
+  samples: List<Int> = [],
   pub readonly until_review: Int,
   // The number of candidate workers of each heavy key.
   pub readonly heavy: Map<Int, Int> = Map(),
@@ -27,9 +32,11 @@ pub type Spotter {
 
 pub fn Spotter.new(plan: Plan, seed: Int) -> Spotter {
   samples = (samples_at_threshold * 1000).ceil_div(plan.heavy_per_mille)
+  counters = (counters_per_heavy_key * 1000).ceil_div(plan.heavy_per_mille)
   Spotter {
     plan,
-    sketch: Sketch.new((counters_per_heavy_key * 1000).ceil_div(plan.heavy_per_mille)),
+    // More counters than there are readings would only take longer to clear.
+    sketch: Sketch.new(min(counters, plan.review_every)),
     rng: random.new(seed),
     mean_gap: max(plan.review_every / samples, 1),
     until_review: plan.review_every,
@@ -40,21 +47,30 @@ pub fn Spotter.new(plan: Plan, seed: Int) -> Spotter {
 pub fn Spotter.observe(edit self, count: Size, key_at: fn(Int) -> Int) {
   require count <= @until_review
 
-  while @until_sample < count {
-    @sketch.add(key_at(@until_sample))
+  var rng = @rng, at = @until_sample
+  while at < count {
+    @samples.push(key_at(at))
 
     // A fixed gap could fall in step with towers that report in turn.
-    @until_sample += @rng.between(1, 2 * @mean_gap - 1)
+    at += rng.between(1, 2 * @mean_gap - 1)
   }
 
-  @until_sample -= count
+  @rng = rng
+  @until_sample = at - count
   @until_review -= count
+  if @samples.size >= samples_at_once { @update_sketch() }
+}
+
+fn Spotter.update_sketch(edit self) {
+  @sketch.add_all(@samples)
+  @samples.clear()
 }
 
 // Decides again which keys are heavy, from the readings since the last review.
 pub fn Spotter.review(edit self) {
+  @update_sketch()
   var heavy = Map<Int, Int>()
-  for key, count in @sketch.counts {
+  for Counter { key, count } in @sketch.counts() {
     spread = spread_for(@plan, count, @sketch.seen, @heavy.has(key))
     if spread > 1 { heavy[key] = spread }
   }

@@ -45,5 +45,7 @@ test "the samples don't depend on how the readings were divided into calls" (cut
   whole.observe(65_536, at => at % 7)
   pieces.observe(cut, at => at % 7)
   pieces.observe(65_536 - Int(cut), at => (at + cut) % 7)
-  expect whole.sketch.counts == pieces.sketch.counts
+  whole.update_sketch()
+  pieces.update_sketch()
+  expect whole.sketch.counts() == pieces.sketch.counts()
 }
