@@ -11,6 +11,7 @@ import ./stage/batch { Batch }
 import ./stage/inbox { Delivery, Inbox, Parcel, last_window, no_window }
 import ./stage/ledger { Ledger }
 import ./stage/plan as plans { first_merger, first_worker, publisher }
+import ./stage/reading
 import ./stage/router { Router }
 import ./stage/totals
 
@@ -18,8 +19,8 @@ pub type Plan = plans.Plan
 pub type PerMille = plans.PerMille
 pub type Positive = plans.Positive
 pub type ThreadCount = plans.ThreadCount
-pub type Time = router.Time
-pub type Reading = router.Reading
+pub type Time = reading.Time
+pub type Reading = reading.Reading
 pub type Row = totals.Row
 
 // The totals of one window that had readings.

@@ -19,7 +19,9 @@ pub fn Batch.size(self) -> Int { @values.size + @wide.size }
 
 pub inline fn Batch.push(edit self, key: Int, value: Int) {
   if u16.of(value) is some(narrow) {
-    if @heavy_key is none { @keys.push(key) }
+    // Taking the key back is quicker than a branch on which kind of batch this is.
+    @keys.push(key)
+    @keys.truncate(@keys.size - Int(@heavy_key is not none))
     @values.push(narrow)
   } else {
     @wide.push(Entry { key, value })

@@ -36,14 +36,14 @@ pub inline fn LaneMap.lane_of(self, key: Int) -> Int {
 }
 
 // Returns the worker that holds a key while it isn't heavy. All senders agree on it.
-pub fn home_of(key: Int, workers: ThreadCount) -> Int {
+pub inline fn home_of(key: Int, workers: ThreadCount) -> Int {
   Int(((hash(key) >> 32) * u64(workers)) >> 32)
 }
 
 fn slot_of(key: Int) -> Int { Int((hash(key) >> 23) % slot_count) }
 
 // One multiplication alone would send keys with certain strides to the same worker.
-fn hash(key: Int) -> u64 {
+inline fn hash(key: Int) -> u64 {
   mixed = u64.wrap(key) *% 0x9e37_79b9_7f4a_7c15
   (mixed ^ (mixed >> 32)) *% 0xd6e8_feb8_6659_fd93
 }

@@ -2,14 +2,16 @@
 import ./batch { Batch }
 import ./lanes { LaneMap, home_of }
 import ./plan { Plan }
+import ./reading { Reading, Time }
+import ./sifter { Sifter }
 import ./spotter { Spotter }
 
 // How many readings ahead a sender asks the processor for, in case they aren't in its cache.
 const prefetch_distance = 128
 
-pub type Time = Int where it >= 0
+// When the sifter is stuck, this many readings are taken one at a time before it's tried again.
+const plain_run = 32
 
-pub data Reading { time: Time, key: Int, value: Int }
 pub data Shipment { worker: Int, batch: Batch }
 
 // The `count` workers from `first` on, wrapping round. An ordinary lane has just one. A heavy key's
@@ -26,6 +28,9 @@ pub type Router {
   // The readings that each worker has been sent. They're halved at each review, so that a worker
   // that was swamped an hour ago isn't avoided now.
   sent: List<Int>,
+  // The lane of the heaviest key.
+  top_lane: Int? = none,
+  sifter: Sifter = Sifter.new(),
   ready: Deque<Shipment> = Deque(),
 }
 
@@ -42,16 +47,79 @@ pub fn Router.new(plan: Plan, seed: Int) -> Router {
 }
 
 // Takes readings from the front, and returns how many. It stops before one that's outside the
-// window of that `start` and `length`, after filling a batch, and at a review.
+// window of that `start` and `length`, and may stop sooner, so that few batches are ever waiting.
 pub fn Router.route(edit self, readings: [Reading], start: Time, length: Int) -> Size {
   before_review = readings.first_items(@spotter.until_review)
-  (taken, full_lane) =
-    fill_lanes(edit @lanes, @lane_map, @plan.batch_size, before_review, start, length)
-  if full_lane is some(lane) { @dispatch(lane) }
+  can_sift = before_review.size >= sifter.group and @lanes.size <= sifter.max_lanes
+  var taken = if can_sift { @route_block(before_review, start, length) } else { 0 }
+  if taken == 0 {
+    run = if can_sift { before_review.first_items(plain_run) } else { before_review }
+    (count, full_lane) = fill_lanes(edit @lanes, @lane_map, @plan.batch_size, run, start, length)
+    if full_lane is some(lane) { @dispatch(lane) }
+    taken = count
+  }
+
   @spotter.observe(taken, at => readings[at].key)
   if @spotter.until_review == 0 { @review() }
   taken
 }
+
+// Does what `fill_lanes` would, for as many readings as the sifter takes. A heavy key's worker is
+// chosen by the loads as its batch fills, so a block has to end there, or before.
+fn Router.route_block(edit self, readings: [Reading], start: Time, length: Int) -> Size {
+  workers = @plan.workers
+  var top_key: Int? = none, top_room = Int.max_value(), room = Int.max_value()
+  for lane in workers..@lanes.size {
+    if lane == @top_lane {
+      (top_key, top_room) = (@lanes[lane].batch.heavy_key, @room_in(lane))
+    } else {
+      room = min(room, @room_in(lane))
+    }
+  }
+
+  taken = @sifter.sift(readings, start, length, top_key, top_room, room)
+  if taken == 0 { return 0 }
+
+  @sifter.find_homes(workers)
+  for lane in workers..@lanes.size {
+    if lane != @top_lane and @lanes[lane].batch.heavy_key is some(key) {
+      @sifter.divert(key, u8(lane))
+    }
+  }
+
+  for lane in 0..@lanes.size {
+    if lane == @top_lane {
+      @lanes[lane].batch.values.extend(@sifter.top_values())
+    } else {
+      @deal_to(lane)
+    }
+  }
+
+  for lane in workers..@lanes.size {
+    if @room_in(lane) == 0 { @dispatch(lane) }
+  }
+
+  taken
+}
+
+fn Router.deal_to(edit self, lane: Int) {
+  count = @sifter.pick(u8(lane))
+  if lane >= @plan.workers {
+    @sifter.copy_picked_values(0, count, edit @lanes[lane].batch.values)
+    return
+  }
+
+  var from = 0
+  while from < count {
+    to = from + min(count - from, @room_in(lane))
+    edit batch = @lanes[lane].batch
+    @sifter.copy_picked(from, to, edit batch.keys, edit batch.values)
+    if @room_in(lane) == 0 { @dispatch(lane) }
+    from = to
+  }
+}
+
+fn Router.room_in(self, lane: Int) -> Int { @plan.batch_size - @lanes[lane].batch.size() }
 
 // Makes batches of all the readings that are still waiting.
 pub fn Router.flush(edit self) {
@@ -62,7 +130,7 @@ pub fn Router.next_shipment(edit self) -> Shipment? { @ready.pop_front() }
 
 pub fn Router.heavy_keys(self) -> List<Int> { @spotter.heavy.keys().sorted() }
 
-// The sender's hot loop. Returns how many readings it took, and the lane that it filled, if any.
+// Takes readings one at a time, until a lane is full. Returns how many, and that lane, if any.
 fn fill_lanes(
   edit lanes: [Lane],
   lane_map: LaneMap,
@@ -131,5 +199,6 @@ fn Router.review(edit self) {
   }
 
   @lane_map = LaneMap.new(workers, @spotter.heavy.keys())
+  @top_lane = @spotter.heaviest.map(key => @lane_map.lane_of(key))
   for edit sent in @sent { sent /= 2 }
 }

@@ -28,6 +28,8 @@ pub type Spotter {
   pub readonly until_review: Int,
   // The number of candidate workers of each heavy key.
   pub readonly heavy: Map<Int, Int> = Map(),
+  // The one of those with the largest share.
+  pub readonly heaviest: Int? = none,
 }
 
 pub fn Spotter.new(plan: Plan, seed: Int) -> Spotter {
@@ -75,6 +77,8 @@ pub fn Spotter.review(edit self) {
     if spread > 1 { heavy[key] = spread }
   }
 
+  heavy_counters = @sketch.counts().filter(counter => heavy.has(counter.key))
+  @heaviest = heavy_counters.max_by(counter => counter.count)?.key
   @heavy = heavy
   @sketch.clear()
   @until_review = @plan.review_every

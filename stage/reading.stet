@@ -1,0 +1,3 @@
+pub type Time = Int where it >= 0
+
+pub data Reading { time: Time, key: Int, value: Int }
