@@ -56,6 +56,15 @@ pub fn Inbox.offer(edit self, take parcel: Parcel<T>) -> Parcel<T>? {
   none
 }
 
+// Whether enough parcels have gathered to be worth waking the receiver for. Nothing is held up by
+// those that wait until their window closes.
+pub fn Inbox.is_worth_collecting(self) -> Bool {
+  // A source that's waiting for room can count on the receiver having been woken.
+  claim if @parcels.size >= @capacity { result }
+
+  @parcels.size >= @capacity - @capacity / 4
+}
+
 // A marker takes no room, so it never has to wait. That's what keeps the stage from deadlocking:
 // a source that's held up has already told everyone how far it has got.
 pub fn Inbox.mark(edit self, source: Size, through: Int) {
