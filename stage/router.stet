@@ -103,17 +103,18 @@ fn Router.route_block(edit self, readings: [Reading], start: Time, length: Int) 
 }
 
 fn Router.deal_to(edit self, lane: Int) {
-  count = @sifter.pick(u8(lane))
+  @sifter.pick(u8(lane))
+  count = @sifter.picked_values().size
   if lane >= @plan.workers {
-    @sifter.copy_picked_values(0, count, edit @lanes[lane].batch.values)
+    @lanes[lane].batch.values.extend(@sifter.picked_values())
     return
   }
 
   var from = 0
   while from < count {
     to = from + min(count - from, @room_in(lane))
-    edit batch = @lanes[lane].batch
-    @sifter.copy_picked(from, to, edit batch.keys, edit batch.values)
+    @lanes[lane].batch.keys.extend(@sifter.picked_keys()[from..to])
+    @lanes[lane].batch.values.extend(@sifter.picked_values()[from..to])
     if @room_in(lane) == 0 { @dispatch(lane) }
     from = to
   }

@@ -16,8 +16,14 @@ const block_size = 1024
 // alone.
 pub const max_lanes = 24
 
+// This fills up the last group.
+const no_lane = 255
+
 // How many readings ahead a sender asks the processor for, in case they aren't in its cache.
 const prefetch_distance = 128
+
+// A slice of up to this size has probably just been written, so it isn't worth prefetching.
+const cached_readings = 4096
 
 type Count = Int where 0 <= it <= block_size
 
@@ -29,10 +35,12 @@ pub type Sifter {
   // The other readings.
   keys: [Int; block_size + group] = [0; block_size + group],
   values: [u16; block_size + group] = [0; block_size + group],
-  lanes: [u8; block_size] = [0; block_size],
+  lanes: [u8; block_size + group] = [0; block_size + group],
   count: Count = 0,
-  // Where one lane's readings are among those.
-  picked: [u16; block_size + group] = [0; block_size + group],
+  // One lane's readings from among those.
+  picked_keys: [Int; block_size + group] = [0; block_size + group],
+  picked_values: [u16; block_size + group] = [0; block_size + group],
+  picked_count: Count = 0,
 }
 
 // For each mask of eight bits, the positions of its set bits and then those of the others.
@@ -64,12 +72,17 @@ pub simd fn Sifter.sift(
   top_room: Int,
   room: Int,
 ) -> Size {
+  require length > 0
+
   (top, without_top) = if top_key is some(key) { (key, u8(0)) } else { (0, u8(255)) }
   (top_limit, limit) = (min(top_room, block_size) - group, min(room, block_size) - group)
   table = partitions[..256]
   var at: Size = 0, count: Size = 0
   while at + group <= readings.size and count <= limit and at - count <= top_limit {
-    for line in 0..3 { readings.prefetch(at + prefetch_distance + 3 * line) }
+    if readings.size > cached_readings {
+      for line in 0..3 { readings.prefetch(at + prefetch_distance + 3 * line) }
+    }
+
     var times = [0; group], keys = [0; group], values = [0; group], misfits: u8 = 0, others: u8 = 0
     for k in 0..group { times[k] = readings[at + k].time }
     for k in 0..group { keys[k] = readings[at + k].key }
@@ -117,6 +130,8 @@ pub simd fn Sifter.find_homes(edit self, workers: ThreadCount) {
     for k in 0..group { homes[k] = home_of(@keys[at + k], workers) }
     for k in 0..group { @lanes[at + k] = u8.wrap(homes[k]) }
   }
+
+  for k in 0..group { @lanes[@count + k] = no_lane }
 }
 
 // Moves a heavy key's readings to another lane.
@@ -126,54 +141,35 @@ pub simd fn Sifter.divert(edit self, key: Int, lane: u8) {
   }
 }
 
-// Finds one lane's readings for `copy_picked`, and returns how many there are.
-pub simd fn Sifter.pick(edit self, lane: u8) -> Size {
-  table = partitions[..256]
-  var count: Size = 0, first = [u16(0); group]
+// Copies out one lane's readings, for `picked_keys` and `picked_values`.
+pub simd fn Sifter.pick(edit self, lane: u8) {
+  var is_wanted = [u8(0); block_size / group]
   for at in 0..@count by 64 {
-    var mask = masks.bitmask_x64(k => @lanes[at + k] == lane)
-    if @count - at < 64 { mask &= (u64(1) << (@count - at)) - 1 }
-    for byte in 0..8 {
-      bits = u8.wrap(mask >> (8 * byte))
-      for k in 0..group { @picked[count + k] = first[k] +% table[bits][k] }
-      for k in 0..group { first[k] +%= group }
-      count += bits.count_ones()
-    }
+    is_wanted.store_le64(at / group, masks.bitmask_x64(k => @lanes[at + k] == lane))
   }
 
-  count
-}
+  table = partitions[..256]
+  var count: Size = 0
+  for number in 0..@count.ceil_div(group) {
+    invariant count <= number * group
 
-// Appends the picked readings from `from` up to `to`.
-pub fn Sifter.copy_picked(
-  self,
-  from: Size,
-  to: Size,
-  edit keys: List<Int>,
-  edit values: List<u16>,
-) {
-  picked = @picked[from..to]
-  keys.grow_by(picked.size, 0)
-  values.grow_by(picked.size, 0)
-  gather(
-    picked,
-    @keys[..block_size],
-    @values[..block_size],
-    edit keys.last_items(picked.size),
-    edit values.last_items(picked.size),
-  )
-}
-
-pub fn Sifter.copy_picked_values(self, from: Size, to: Size, edit values: List<u16>) {
-  for at in @picked[from..to] { values.push(@values[at]) }
-}
-
-fn gather(picked: [u16], keys: [Int], values: [u16], edit to_keys: [Int], edit to_values: [u16]) {
-  require keys.size == block_size, values.size == block_size
-  require to_keys.size == picked.size, to_values.size == picked.size
-
-  for to, from in picked {
-    to_keys[to] = keys[from]
-    to_values[to] = values[from]
+    at = number * group
+    wanted = is_wanted[number]
+    var keys = [0; group], values = [u16(0); group], order = [u64(0); group]
+    var moved_keys = [0; group], moved = [u16(0); group]
+    for k in 0..group { keys[k] = @keys[at + k] }
+    for k in 0..group { values[k] = @values[at + k] }
+    for k in 0..group { order[k] = u64(table[wanted][k]) }
+    for k in 0..group { moved_keys[k] = keys[Int(order[k] % group)] }
+    for k in 0..group { moved[k] = values[Int(table[wanted][k] % group)] }
+    for k in 0..group { @picked_keys[count + k] = moved_keys[k] }
+    for k in 0..group { @picked_values[count + k] = moved[k] }
+    count += wanted.count_ones()
   }
+
+  @picked_count = count
 }
+
+pub fn Sifter.picked_keys(self) -> [Int] { @picked_keys[..@picked_count] }
+
+pub fn Sifter.picked_values(self) -> [u16] { @picked_values[..@picked_count] }

@@ -28,12 +28,9 @@ test "each reading that's taken ends up in its own lane, or with the top key" (s
       reading.key != top_key and lane == if reading.key == 1 { 3 } else { home_of(reading.key, 3) }
     })
 
-    var keys = List<Int>(), values = List<u16>()
-    count = sifter.pick(u8(lane))
-    sifter.copy_picked(0, count / 3, edit keys, edit values)
-    sifter.copy_picked(count / 3, count, edit keys, edit values)
-    expect keys == expected.map(reading => reading.key)
-    expect values == expected.map(reading => u16(reading.value))
+    sifter.pick(u8(lane))
+    expect sifter.picked_keys() == expected.map(reading => reading.key)
+    expect sifter.picked_values() == expected.map(reading => u16(reading.value))
   }
 }
 
