@@ -4,7 +4,6 @@ import ./totals { Row }
 
 // `count_and_sum` has the count above this bit. The sum of 255 values can't reach it.
 const count_shift = 24
-const max_count = 255
 
 pub type Cell { count_and_sum: u32, min: u16, max: u16 }
 
@@ -12,14 +11,12 @@ pub const empty_cell = Cell { count_and_sum: 0, min: 65_535, max: 0 }
 
 pub inline fn Cell.is_empty(self) -> Bool { @count_and_sum == 0 }
 
-pub inline fn Cell.is_full(self) -> Bool { @count_and_sum >= max_count << count_shift }
-
-pub inline fn Cell.add(edit self, value: u16) {
-  require not @is_full()
-
-  @count_and_sum += (1 << count_shift) + u32(value)
+// Returns false, and changes nothing, if the cell is full.
+pub inline fn Cell.add(edit self, value: u16) -> Bool {
+  @count_and_sum = @count_and_sum.checked_add((1 << count_shift) + u32(value)) else return false
   @min = min(@min, value)
   @max = max(@max, value)
+  true
 }
 
 pub inline fn Cell.row(self, key: Int) -> Row {

@@ -7,6 +7,9 @@
 
 pub type Place = u32
 
+// The most keys that `guess` takes at once.
+pub const most_guesses = 512
+
 // A rebuild costs about as much for each key as this many lookups in the Map. Waiting until that
 // much has been lost keeps rebuilds from ever costing more than the lookups did.
 const misses_per_key = 3
@@ -14,7 +17,6 @@ const misses_per_rebuild = 1000
 
 pub type Directory {
   hash: PerfectHash = PerfectHash {},
-  // The key at each place. A free place has a key that `hash` sends elsewhere, so it never matches.
   keys: List<Int> = [],
   overflow: Map<Int, Place> = Map(),
   // The places that are in use. The first `sorted` of them are in order of key.
@@ -25,7 +27,7 @@ pub type Directory {
 
 type PerfectHash {
   multiplier: u64 = 1,
-  bucket_shift: Int where 1 <= it <= 63 = 63,
+  bucket_shift: Int where 32 <= it <= 63 = 63,
   pilots: List<u8> = [0, 0],
   places: u32 = 0,
 }
@@ -37,39 +39,33 @@ pub fn Directory.places(self) -> Size { @keys.size }
 
 pub fn Directory.key_count(self) -> Size { @in_use.size }
 
-pub fn Directory.key_at(self, place: Place) -> Int { @keys[place] }
+// The key at each place. A free place has a key that `guess` sends elsewhere, so it never matches.
+pub fn Directory.keys(self) -> [Int] { @keys }
 
-// Finds each key's place, and gives one to those that are new.
-pub fn Directory.look_up(edit self, keys: [Int], edit places: [Place]) {
-  require places.size == keys.size
+// Works out where the perfect hash puts each key. A guess is right if `keys()` has that key there.
+// It goes in passes, so that all but the reading of the pilots is done by vector instructions.
+pub simd fn Directory.guess(self, keys: [Int], edit places: [Place]) {
+  require places.size == keys.size, keys.size <= most_guesses
 
-  var at = 0
-  loop {
-    at += look_up_hashed(@hash, @keys, keys[at..], edit places[at..])
-    if at == keys.size { return }
-    @misses += 1
-    places[at] = @overflow.get_or_insert_by(keys[at], () => {
-      @in_use.push(Place(@keys.size))
-      @keys.push(keys[at])
-      Place(@keys.size - 1)
-    })
-
-    at += 1
+  var folded = [u32(0); most_guesses]
+  for at, key in keys {
+    mixed = @hash.mix(key)
+    places[at] = @hash.bucket_of(mixed)
+    folded[at] = fold(mixed)
   }
+
+  for edit place in places { place = u32(@hash.pilots[place]) }
+  for at, edit place in places { place = @hash.place_of(folded[at], place) }
 }
 
-// Stops at the first key that the perfect hash doesn't find, and returns how many it did.
-simd fn look_up_hashed(hash: PerfectHash, known: [Int], keys: [Int], edit places: [Place]) -> Size {
-  require places.size == keys.size
-
-  for at, key in keys {
-    mixed = hash.mix(key)
-    place = hash.place_of(mixed, hash.pilots[hash.bucket_of(mixed)])
-    if place >= known.size or known[place] != key { return at }
-    places[at] = place
-  }
-
-  keys.size
+// Returns the place of a key whose guess was wrong, and gives it one if it's new.
+pub fn Directory.find_or_add(edit self, key: Int) -> Place {
+  @misses += 1
+  @overflow.get_or_insert_by(key, () => {
+    @in_use.push(Place(@keys.size))
+    @keys.push(key)
+    Place(@keys.size - 1)
+  })
 }
 
 // Returns the places that are in use, in order of key.
@@ -127,7 +123,7 @@ fn Directory.fill(edit self, keys: [Int]) {
   @sorted = keys.size
   for rank, key in keys {
     mixed = @hash.mix(key)
-    var place = @hash.place_of(mixed, @hash.pilots[@hash.bucket_of(mixed)])
+    var place = @hash.place_of(fold(mixed), @hash.pilots[@hash.bucket_of(mixed)])
     is_taken = rank > 0 and (place == @in_use[0] or @keys[place] != first)
     if is_taken {
       place = Place(@keys.size)
@@ -142,17 +138,19 @@ fn Directory.fill(edit self, keys: [Int]) {
 
 inline fn PerfectHash.mix(self, key: Int) -> u64 { u64.wrap(key) *% @multiplier }
 
-inline fn PerfectHash.bucket_of(self, mixed: u64) -> Int { Int(mixed >> @bucket_shift) }
+inline fn PerfectHash.bucket_of(self, mixed: u64) -> u32 { u32.wrap(mixed >> @bucket_shift) }
 
-inline fn PerfectHash.place_of(self, mixed: u64, pilot: u8) -> Place {
-  piloted = u32.wrap(mixed ^ (mixed >> 32)) *% (2 * u32(pilot) + 1)
+inline fn fold(mixed: u64) -> u32 { u32.wrap(mixed ^ (mixed >> 32)) }
+
+inline fn PerfectHash.place_of(self, folded: u32, pilot: u32) -> Place {
+  piloted = folded *% ((pilot <<% 1) | 1)
   Place((u64(piloted) * u64(@places)) >> 32)
 }
 
 // Picks pilots that keep these keys apart. That's only for speed, and may fail for a few of them.
 fn PerfectHash.new(keys: [Int], multiplier: u64) -> PerfectHash {
   // With about two keys in a bucket and a ninth of the places free, a pilot takes a few tries.
-  bucket_bits = u64(keys.size * 2 / 5).bit_width().clamp(1, 63)
+  bucket_bits = u64(keys.size * 2 / 5).bit_width().clamp(1, 32)
   var hash = PerfectHash {
     multiplier,
     bucket_shift: 64 - bucket_bits,
@@ -161,13 +159,13 @@ fn PerfectHash.new(keys: [Int], multiplier: u64) -> PerfectHash {
   }
 
   // A counting sort brings each bucket's keys together, from `starts[bucket]` on.
-  var starts = List.filled(hash.pilots.size + 1, u32(0)), mixes = List.filled(keys.size, u64(0))
+  var starts = List.filled(hash.pilots.size + 1, u32(0)), folded = List.filled(keys.size, u32(0))
   for key in keys { starts[hash.bucket_of(hash.mix(key))] += 1 }
   for bucket in 1..starts.size { starts[bucket] += starts[bucket - 1] }
   for key in keys {
     edit start = starts[hash.bucket_of(hash.mix(key))]
     start -= 1
-    mixes[start] = hash.mix(key)
+    folded[start] = fold(hash.mix(key))
   }
 
   // The fullest buckets go first, while most places are free.
@@ -175,7 +173,8 @@ fn PerfectHash.new(keys: [Int], multiplier: u64) -> PerfectHash {
   buckets.sort_by_int(bucket => Int(starts[bucket]) - starts[bucket + 1])
   var is_taken = List.filled(hash.places, false)
   for bucket in buckets {
-    hash.pilots[bucket] = hash.take_places(mixes[starts[bucket]..starts[bucket + 1]], edit is_taken)
+    hash.pilots[bucket] =
+      hash.take_places(folded[starts[bucket]..starts[bucket + 1]], edit is_taken)
   }
 
   hash
@@ -183,20 +182,20 @@ fn PerfectHash.new(keys: [Int], multiplier: u64) -> PerfectHash {
 
 // Returns a pilot that sends all of a bucket's keys to free places, and takes those, if there is
 // one.
-fn PerfectHash.take_places(self, bucket: [u64], edit is_taken: [Bool]) -> u8 {
+fn PerfectHash.take_places(self, bucket: [u32], edit is_taken: [Bool]) -> u8 {
   for number in 0..256 {
     pilot = u8(number)
     var clashes = 0
-    for mixed in bucket { clashes += Int(is_taken[@place_of(mixed, pilot)]) }
+    for folded in bucket { clashes += Int(is_taken[@place_of(folded, pilot)]) }
     if clashes > 0 { continue }
 
     // They may still clash with each other.
-    for mixed in bucket {
-      clashes += Int(replace(edit is_taken[@place_of(mixed, pilot)], true))
+    for folded in bucket {
+      clashes += Int(replace(edit is_taken[@place_of(folded, pilot)], true))
     }
 
     if clashes == 0 { return pilot }
-    for mixed in bucket { is_taken[@place_of(mixed, pilot)] = false }
+    for folded in bucket { is_taken[@place_of(folded, pilot)] = false }
   }
 
   0

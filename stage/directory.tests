@@ -3,9 +3,11 @@ import random
 type Step = look_up(List<Int>) | rebuild | keep_even
 
 fn Directory.places_of(edit self, keys: [Int]) -> List<Place> {
-  var places = List.filled(keys.size, Place(0))
-  @look_up(keys, edit places)
-  places
+  keys.map(key => {
+    var guess = [Place(0)]
+    @guess([key], edit guess)
+    if @keys().get(guess[0]) == key { guess[0] } else { @find_or_add(key) }
+  })
 }
 
 test "each key keeps a place of its own, and the places are listed in order of key" (
@@ -26,7 +28,7 @@ test "each key keeps a place of its own, and the places are listed in order of k
 
     directory.sort()
     expect directory.in_order() == model.keys().sorted().map(key => model[key])
-    expect model.all((key, place) => directory.key_at(place) == key)
+    expect model.all((key, place) => directory.keys()[place] == key)
   }
 }
 
@@ -43,7 +45,7 @@ test "after a rebuild, the perfect hash finds nearly every key" {
   expect directory.is_worth_rebuilding()
 
   _ = directory.rebuild(_ => true)
-  expect directory.places_of(keys).map(place => directory.key_at(place)) == keys
+  expect directory.places_of(keys).map(place => directory.keys()[place]) == keys
   expect directory.misses <= keys.size / 100
 }
 
@@ -54,6 +56,6 @@ test "keys that all fall in one bucket are still told apart" {
   _ = directory.places_of(keys)
   _ = directory.rebuild(_ => true)
   expect directory.overflow.size == 499
-  expect directory.places_of(keys).map(place => directory.key_at(place)) == keys
+  expect directory.places_of(keys).map(place => directory.keys()[place]) == keys
   expect directory.key_count() == 500
 }

@@ -5,7 +5,7 @@
 import sorted { SortedMap }
 import ./batch { Batch, Entry }
 import ./cell { Cell, empty_cell }
-import ./directory { Directory, Place }
+import ./directory { Directory, Place, most_guesses }
 import ./totals { Row, Tally, merge_all, row_of }
 
 // A window has a cell for every key in the directory, even those of other windows. So one that's
@@ -22,8 +22,6 @@ pub type Ledger {
   tallies: SortedMap<Int, Tally> = SortedMap.new(),
   // A window's cells are fewer than the directory's places if keys have been added since.
   cells: Map<Int, List<Cell>> = Map(),
-  // Scratch space for a batch's places.
-  places: List<Place> = [],
 }
 
 pub fn Ledger.new() -> Ledger { Ledger {} }
@@ -38,35 +36,69 @@ pub fn Ledger.add(edit self, window: Int, batch: Batch, closed_through: Int) {
   } else if window - windows_with_cells > closed_through {
     for at, key in batch.keys { tally.add([Entry { key, value: batch.values[at] }]) }
   } else {
-    @places.grow_to(batch.keys.size, 0)
-    @directory.look_up(batch.keys, edit @places[..batch.keys.size])
     edit cells = @cells.get_or_insert(window, [])
-    cells.grow_to(@directory.places(), empty_cell)
-    add_values(edit cells, edit tally, @places[..batch.keys.size], batch)
+    var places = [Place(0); most_guesses]
+    for from in 0..batch.keys.size by most_guesses {
+      keys = batch.keys[from..].first_items(most_guesses)
+      @directory.guess(keys, edit places[..keys.size])
+      add_all(
+        edit @directory,
+        edit cells,
+        edit tally,
+        places[..keys.size],
+        keys,
+        batch.values[from..from + keys.size],
+      )
+    }
+
     if @directory.is_worth_rebuilding() { @rebuild(_ => true) }
   }
 }
 
-fn add_values(edit cells: [Cell], edit tally: Tally, places: [Place], batch: Batch) {
+fn add_all(
+  edit directory: Directory,
+  edit cells: List<Cell>,
+  edit tally: Tally,
+  guesses: [Place],
+  keys: [Int],
+  values: [u16],
+) {
+  cells.grow_to(directory.places(), empty_cell)
   var at = 0
-  loop {
-    at += add_until_full(edit cells, places[at..], batch.values[at..])
-    if at == places.size { return }
-    tally.add_row(replace(edit cells[places[at]], empty_cell).row(batch.keys[at]))
+  while at < keys.size {
+    at += add_until_stuck(edit cells, directory.keys(), guesses[at..], keys[at..], values[at..])
+    if at == keys.size { return }
+
+    is_right = directory.keys().get(guesses[at]) == keys[at]
+    place = if is_right { guesses[at] } else { directory.find_or_add(keys[at]) }
+    if place == cells.size { cells.push(empty_cell) }
+    if not cells[place].add(values[at]) {
+      tally.add_row(replace(edit cells[place], empty_cell).row(keys[at]))
+      tally.add([Entry { key: keys[at], value: values[at] }])
+    }
+
+    at += 1
   }
 }
 
-// Stops at the first value whose cell is full, and returns how many it added.
-fn add_until_full(edit cells: [Cell], places: [Place], values: [u16]) -> Size {
-  require values.size == places.size
+// The worker's hot loop. It stops at a wrong guess or a full cell, and returns how many it added.
+fn add_until_stuck(
+  edit cells: [Cell],
+  known: [Int],
+  guesses: [Place],
+  keys: [Int],
+  values: [u16],
+) -> Size {
+  require known.size == cells.size, keys.size == guesses.size, values.size == guesses.size
 
-  for at, place in places {
-    edit cell = cells[place]
-    if cell.is_full() { return at }
-    cell.add(values[at])
+  for at, place in guesses {
+    // The keys after these are still in the cache of the sender's core.
+    keys.prefetch(at + most_guesses)
+    if place >= known.size or known[place] != keys[at] { return at }
+    if not cells[place].add(values[at]) { return at }
   }
 
-  places.size
+  guesses.size
 }
 
 // Removes the oldest window if it has closed, and returns its number and its rows, in order of key.
@@ -78,7 +110,7 @@ pub fn Ledger.close_next(edit self, closed_through: Int) -> (Int, List<Row>)? {
     @directory.sort()
     for place in @directory.in_order() {
       if cells.get(place) is some(cell) and not cell.is_empty() {
-        rows.push(cell.row(@directory.key_at(place)))
+        rows.push(cell.row(@directory.keys()[place]))
       }
     }
 
