@@ -9,7 +9,8 @@ import sorted { SortedMap }
 import tasks
 import ./stage/batch { Batch }
 import ./stage/inbox { Delivery, Inbox, Parcel, last_window, no_window }
-import ./stage/ledger { Ledger }
+import ./stage/ledger { Ledger, Report }
+import ./stage/partial { Partial }
 import ./stage/plan as plans { first_merger, first_worker, publisher }
 import ./stage/reading
 import ./stage/router { Router }

@@ -22,7 +22,7 @@ pub locked type Mailbox {
   is_shut: Bool = false,
 }
 
-type Contents = readings(Batch) | partial(List<Row>) | whole(Window)
+type Contents = readings(Batch) | partial(Report) | whole(Merged)
 
 // What a thread needs in order to wait on a mailbox.
 data Address { thread: Int, has_mail: tasks.Notify, has_room: tasks.Notify }

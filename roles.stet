@@ -41,8 +41,8 @@ fn run_worker(plan: Plan, thread: Int) {
       ledger.add(parcel.window, batch, delivery.closed_through)
     }
 
-    while take ledger.close_next(delivery.closed_through) is some((window, rows)) {
-      outlet.send(window % plan.mergers, window, :partial(rows))
+    while take ledger.close_next(delivery.closed_through) is some(report) {
+      outlet.send(report.window % plan.mergers, report.window, :partial(report))
     }
 
     outlet.mark(delivery.closed_through)
@@ -51,39 +51,55 @@ fn run_worker(plan: Plan, thread: Int) {
 
 fn run_merger(plan: Plan, thread: Int) {
   var outlet = Outlet.new(thread - first_merger(plan), publisher(plan), 1)
-  var open = SortedMap<Int, List<List<Row>>>.new()
+  var open = SortedMap<Int, List<Report?>>.new()
   receive_all(thread, delivery => {
     for parcel in take delivery.parcels {
-      :partial(rows) = take parcel.contents else panic("workers send only partial totals")
-      open.get_or_insert(parcel.window, List.filled(plan.workers, []))[parcel.source] = rows
+      :partial(report) = take parcel.contents else panic("workers send only partial totals")
+      open.get_or_insert(parcel.window, List.filled(plan.workers, none))[parcel.source] = report
     }
 
-    drain_closed(edit open, delivery.closed_through, (window, partials) => {
-      outlet.send(0, window, :whole(whole_window(window * plan.window_length, partials)))
+    drain_closed(edit open, delivery.closed_through, (window, reports) => {
+      outlet.send(0, window, :whole(merge(window * plan.window_length, reports)))
     })
 
     outlet.mark(delivery.closed_through)
   })
 }
 
-// `partials` has each worker's rows.
-fn whole_window(start: Time, take partials: List<List<Row>>) -> Window {
-  loads = partials.map(partial => partial.sum(row => row.count))
-  partial_rows = partials.sum(partial => partial.size)
-  rows = totals.merge_all(partials)
-  Window { start, loads, duplicated_rows: partial_rows - rows.size, rows }
+// A whole window, before its rows are unpacked. `worker_rows` is how many the workers held in all.
+data Merged { start: Time, loads: List<Int>, worker_rows: Int, totals: Partial }
+
+// `reports` has a place for each worker.
+fn merge(start: Time, take reports: List<Report?>) -> Merged {
+  loads = reports.map(report => report?.load else 0)
+  var partials = List<Partial>()
+  for report in take reports {
+    if take report is some(sent) { partials.push(take sent.totals) }
+  }
+
+  worker_rows = partials.sum(totals => totals.key_count())
+  Merged { start, loads, worker_rows, totals: partial.merge_all(partials) }
+}
+
+fn Merged.into_window(take self) -> Window {
+  rows = (take @totals).into_rows()
+  Window { start: @start, loads: take @loads, duplicated_rows: @worker_rows - rows.size, rows }
 }
 
 // Puts the mergers' windows back in order.
 fn run_publisher<E>(thread: Int, publish: fn(take Window) fails E) {
-  var waiting = SortedMap<Int, Window>.new()
+  var waiting = SortedMap<Int, Merged>.new()
   receive_all(thread, delivery => {
     for parcel in take delivery.parcels {
-      :whole(window) = take parcel.contents else panic("mergers send only whole windows")
-      if waiting.put(parcel.window, window) is not none { panic("a window is merged only once") }
+      :whole(merged) = take parcel.contents else panic("mergers send only whole windows")
+      if waiting.put(parcel.window, merged) is not none { panic("a window is merged only once") }
     }
 
-    drain_closed(edit waiting, delivery.closed_through, (_, window) => publish(window))
+    drain_closed(
+      edit waiting,
+      delivery.closed_through,
+      (_, merged) => publish(merged.into_window()),
+    )
   })
 }
 

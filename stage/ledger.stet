@@ -6,7 +6,8 @@ import sorted { SortedMap }
 import ./batch { Batch, Entry }
 import ./cell { Cell, empty_cell }
 import ./directory { Directory, Place, most_guesses }
-import ./totals { Row, Tally, merge_all, row_of }
+import ./partial { PackedRow, Partial }
+import ./totals { Tally, row_of }
 
 // A window has a cell for every key in the directory, even those of other windows. So one that's
 // further ahead than this gets none, or memory could grow with the square of `max_open_windows`.
@@ -18,17 +19,24 @@ const spare_keys = 64
 
 pub type Ledger {
   directory: Directory = Directory.new(),
-  // Each open window has a tally.
-  tallies: SortedMap<Int, Tally> = SortedMap.new(),
+  open: SortedMap<Int, Page> = SortedMap.new(),
   // A window's cells are fewer than the directory's places if keys have been added since.
   cells: Map<Int, List<Cell>> = Map(),
 }
+
+// What each open window has, whether or not it has cells.
+type Page { load: Int = 0, tally: Tally = Tally.new() }
+
+// What a worker has to say about a window. `load` is how many readings it counted.
+pub data Report { window: Int, load: Int, totals: Partial }
 
 pub fn Ledger.new() -> Ledger { Ledger {} }
 
 // `closed_through` is the last window that's known to have closed.
 pub fn Ledger.add(edit self, window: Int, batch: Batch, closed_through: Int) {
-  edit tally = @tallies.get_or_insert(window, Tally.new())
+  edit page = @open.get_or_insert(window, Page {})
+  page.load += batch.size()
+  edit tally = page.tally
   tally.add(batch.wide)
   if batch.values.is_empty() { return }
   if batch.heavy_key is some(key) {
@@ -101,23 +109,34 @@ fn add_until_stuck(
   guesses.size
 }
 
-// Removes the oldest window if it has closed, and returns its number and its rows, in order of key.
-pub fn Ledger.close_next(edit self, closed_through: Int) -> (Int, List<Row>)? {
-  if (try @tallies.first()).key > closed_through { return none }
-  oldest = try @tallies.pop_first()
-  var rows = List<Row>()
-  if @cells.swap_remove(oldest.key) is some(cells) {
+// Removes the oldest window and reports on it, if it has closed.
+pub fn Ledger.close_next(edit self, closed_through: Int) -> Report? {
+  if (try @open.first()).key > closed_through { return none }
+  oldest = try @open.pop_first()
+  var totals = Partial { rows: oldest.value.tally.sorted_rows() }
+  if take @cells.swap_remove(oldest.key) is some(cells) {
     @directory.sort()
-    for place in @directory.in_order() {
-      if cells.get(place) is some(cell) and not cell.is_empty() {
-        rows.push(cell.row(@directory.keys()[place]))
-      }
-    }
-
-    if is_mostly_quiet(@directory.key_count(), rows.size) { @forget_quiet_keys(cells) }
+    totals.packed = pack(@directory, cells)
+    if is_mostly_quiet(@directory.key_count(), totals.packed.size) { @forget_quiet_keys(cells) }
   }
 
-  (oldest.key, merge_all([rows, oldest.value.sorted_rows()]))
+  Report { window: oldest.key, load: oldest.value.load, totals }
+}
+
+// Returns the cells that aren't empty, in order of key.
+fn pack(directory: Directory, cells: [Cell]) -> List<PackedRow> {
+  keys = directory.keys()
+  var packed = List<PackedRow>()
+  packed.reserve_exact(directory.key_count())
+  for place in directory.in_order() {
+    cell = cells.get(place) else continue
+
+    // Which towers were quiet is too hard to predict for a branch.
+    packed.push(PackedRow { key: keys[place], cell })
+    packed.truncate(packed.size - Int(cell.is_empty()))
+  }
+
+  packed
 }
 
 fn is_mostly_quiet(keys: Size, active: Size) -> Bool {

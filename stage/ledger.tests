@@ -25,7 +25,9 @@ test "each window's rows are the plain ones, as keys come and go" (seed: u32) {
 
     closed_through += if step == 29 { 10 } else { rng.below(3) / 2 }
     for closed in model.keys().sorted().filter(open => open <= closed_through) {
-      expect ledger.close_next(closed_through) == (closed, plain_rows(model[closed]))
+      report = ledger.close_next(closed_through) else panic("a window with readings is reported")
+      expect report.window == closed and report.load == model[closed].size
+      expect report.totals.into_rows() == plain_rows(model[closed])
       _ = model.swap_remove(closed)
     }
 
@@ -38,8 +40,8 @@ test "keys that have gone quiet are forgotten, but not those of an open window" 
   ledger.add(0, batch_of(none, [(0, 0)]), -1)
   for window in 1..200 {
     ledger.add(window, batch_of(none, List.filled_by(50, at => (window * 50 + at, 1))), window - 2)
-    (_, rows) = ledger.close_next(window - 1) else panic("each window has readings")
-    expect rows.size == if window == 1 { 1 } else { 50 }
+    report = ledger.close_next(window - 1) else panic("each window has readings")
+    expect report.totals.key_count() == if window == 1 { 1 } else { 50 }
     expect ledger.directory.places() <= 600
   }
 }

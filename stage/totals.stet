@@ -75,19 +75,8 @@ pub fn Tally.sorted_rows(self) -> List<Row> {
   rows
 }
 
-// Merges lists that are each sorted by key into one, with a single row for each key.
-pub fn merge_all(take partials: List<List<Row>>) -> List<Row> {
-  // Taking pairs from the front and adding at the back copies each row only log(n) times.
-  var waiting = Deque<List<Row>>()
-  for partial in take partials { waiting.push_back(partial) }
-  loop {
-    first = waiting.pop_front() else return []
-    second = waiting.pop_front() else return first
-    waiting.push_back(merge(first, second))
-  }
-}
-
-fn merge(left: [Row], right: [Row]) -> List<Row> {
+// Merges two lists that are sorted by key into one, with a single row for each key.
+pub fn merge(left: [Row], right: [Row]) -> List<Row> {
   claim every key: Int {
     count_in(result, key) == count_in(left, key) + count_in(right, key)
   }
@@ -133,7 +122,7 @@ fn merge(left: [Row], right: [Row]) -> List<Row> {
   merged
 }
 
-fn combine(a: Row, b: Row) -> Row {
+pub fn combine(a: Row, b: Row) -> Row {
   Row {
     key: a.key,
     count: a.count + b.count,

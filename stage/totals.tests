@@ -13,13 +13,15 @@ test "however readings are shared out, the merged totals are the plain ones" (
 ) {
   partials = shares.map(share => rows_of(share.map(((key, value)) => Entry { key, value })))
   pairs = shares.flatten().map(((key, value)) => (Int(key), value))
-  expect merge_all(partials) == plain_rows(pairs)
+  var merged = List<Row>()
+  for partial in partials { merged = merge(merged, partial) }
+  expect merged == plain_rows(pairs)
 }
 
 test "extreme keys keep their order, and extreme values their exact sum" {
   (low, high) = (Int.min_value(), Int.max_value())
   partial = rows_of([Entry { key: high, value: high }, Entry { key: low, value: low }])
-  expect merge_all([partial, partial, partial]) == [
+  expect merge(merge(partial, partial), partial) == [
     Row { key: low, count: 3, sum: i128(low) * 3, min: low, max: low },
     Row { key: high, count: 3, sum: i128(high) * 3, min: high, max: high },
   ]
@@ -35,4 +37,4 @@ test "one key's values give its plain row, in one part or two" (first: u16, rest
 }
 
 expect row_of(7, List.filled(140_000, u16(65_535))).sum == 140_000 * 65_535
-expect merge_all([]) == []
+expect merge([], []) == []
