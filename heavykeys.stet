@@ -7,7 +7,7 @@ part mail, roles, sender
 
 import sorted { SortedMap }
 import tasks
-import ./stage/batch { Batch }
+import ./stage/batch { Batch, Spares }
 import ./stage/inbox { Delivery, Inbox, Parcel, last_window, no_window }
 import ./stage/ledger { Ledger, Report }
 import ./stage/partial { Partial }

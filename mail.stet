@@ -10,7 +10,11 @@ pub port Mailboxes {
   internal mark(thread: Int, source: Size, through: Int) fails Stopped
   internal collect(thread: Int) -> Delivery<Contents>? fails Stopped
 
-  // Makes the three above fail from now on. Returns false if they already did.
+  // A worker's batches go back to the senders through its own mailbox.
+  internal give_back(thread: Int, take batch: Batch)
+  internal take_spare(thread: Int, heavy_key: Int?) -> Batch?
+
+  // Makes `offer`, `mark` and `collect` fail from now on. Returns false if they already did.
   internal shut(thread: Int) -> Bool
 }
 
@@ -18,6 +22,7 @@ pub locked type Mailbox {
   plan: Plan,
   inbox: Inbox<Contents>,
   address: Address,
+  spares: Spares = Spares.new(),
   is_occupied: Bool = false,
   is_shut: Bool = false,
 }
@@ -87,6 +92,10 @@ pub Mailbox is Mailboxes {
     @address.has_room.wake_all()
     delivery
   }
+
+  fn give_back(edit self, _thread: Int, take batch: Batch) { @spares.put(batch) }
+
+  fn take_spare(edit self, _thread: Int, heavy_key: Int?) -> Batch? { @spares.take_for(heavy_key) }
 
   fn shut(edit self, _thread: Int) -> Bool uses tasks {
     @address.has_mail.wake_all()

@@ -37,8 +37,9 @@ fn run_worker(plan: Plan, thread: Int) {
   var ledger = Ledger.new()
   receive_all(thread, delivery => {
     for parcel in take delivery.parcels {
-      :readings(batch) = parcel.contents else panic("senders send only readings")
+      :readings(batch) = take parcel.contents else panic("senders send only readings")
       ledger.add(parcel.window, batch, delivery.closed_through)
+      Mailboxes.give_back(thread, batch)
     }
 
     while take ledger.close_next(delivery.closed_through) is some(report) {

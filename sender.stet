@@ -62,6 +62,11 @@ fn Sender.close_through(edit self, window: Int) {
 
 fn Sender.send_batches(edit self) {
   while take @router.next_shipment() is some(shipment) {
+    heavy_key = shipment.batch.heavy_key
     @outlet.send(shipment.worker, @window, :readings(take shipment.batch))
+
+    // Trading one for one keeps a worker's batches to the most that it has had at once.
+    thread = @outlet.targets[shipment.worker].thread
+    if take Mailboxes.take_spare(thread, heavy_key) is some(spare) { @router.spares.put(spare) }
   }
 }

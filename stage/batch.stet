@@ -28,11 +28,31 @@ pub inline fn Batch.push(edit self, key: Int, value: Int) {
   }
 }
 
-// Returns an empty batch for the same keys, with room for the same readings again.
-pub fn Batch.successor(self) -> Batch {
-  var next = Batch { heavy_key: @heavy_key }
-  next.keys.reserve_exact(@keys.size)
-  next.values.reserve_exact(@values.size)
-  next.wide.reserve_exact(@wide.size)
+// Batches that have been counted, and can be filled again. That takes far less memory than freeing
+// them, since each thread's allocator would hoard a few megabytes.
+pub type Spares { ordinary: List<Batch> = [], heavy: List<Batch> = [] }
+
+pub fn Spares.new() -> Spares { Spares {} }
+
+pub fn Spares.put(edit self, take batch: Batch) {
+  if batch.heavy_key is none { @ordinary.push(batch) } else { @heavy.push(batch) }
+}
+
+// Returns an empty batch for that heavy key, or for ordinary keys, if there's one to spare.
+pub fn Spares.take_for(edit self, heavy_key: Int?) -> Batch? {
+  var batch = try if heavy_key is none { @ordinary.pop() } else { @heavy.pop() }
+  batch.heavy_key = heavy_key
+  batch.keys.clear()
+  batch.values.clear()
+  batch.wide.clear()
+  batch
+}
+
+// Returns an empty batch for the same keys as `last`, with room for the same readings again.
+pub fn Spares.successor(edit self, last: Batch) -> Batch {
+  var next = @take_for(last.heavy_key) else Batch { heavy_key: last.heavy_key }
+  next.keys.reserve_exact(last.keys.size)
+  next.values.reserve_exact(last.values.size)
+  next.wide.reserve_exact(last.wide.size)
   next
 }

@@ -1,5 +1,5 @@
 // The pure half of a sender. It gathers readings into batches, and picks a worker for each batch.
-import ./batch { Batch }
+import ./batch { Batch, Spares }
 import ./lanes { LaneMap, home_of }
 import ./plan { Plan }
 import ./reading { Reading, Time }
@@ -31,6 +31,7 @@ pub type Router {
   // The lane of the heaviest key.
   top_lane: Int? = none,
   sifter: Sifter = Sifter.new(),
+  pub spares: Spares = Spares.new(),
   ready: Deque<Shipment> = Deque(),
 }
 
@@ -156,7 +157,7 @@ fn Router.dispatch(edit self, lane: Int) {
   if @lanes[lane].batch.size() == 0 { return }
   candidates = @lanes[lane].candidates
   worker = if candidates.count == 1 { candidates.first } else { least_loaded(candidates, @loads()) }
-  successor = @lanes[lane].batch.successor()
+  successor = @spares.successor(@lanes[lane].batch)
   batch = replace(edit @lanes[lane].batch, successor)
   @sent[worker] += batch.size()
   @ready.push_back(Shipment { worker, batch })
