@@ -93,11 +93,12 @@ fn Day.feed<E>(self, sender: Int, hand_over: fn([Reading]) fails E) {
   var rng = random.new(sender), seeds = [u64(0); 8]
   for edit seed in seeds { seed = rng.next() }
 
-  var readings = List.filled(@slice.round_up(group), Reading { time: 0, key: 0, value: 0 })
+  at_once = max(@slice, 1000)
+  var readings = List.filled(at_once.round_up(group), Reading { time: 0, key: 0, value: 0 })
   for number in 0..@minutes {
-    for at in 0..@readings by @slice {
+    for at in 0..@readings by at_once {
       @make_up(edit readings, edit seeds, number * minute + at * minute / @readings)
-      hand_over(readings[..min(@slice, @readings - at)])
+      for slice in readings[..min(at_once, @readings - at)].chunks(@slice) { hand_over(slice) }
     }
   }
 }

@@ -98,11 +98,11 @@ pub fn Directory.is_worth_rebuilding(self) -> Bool {
   @misses > misses_per_key * @key_count() + misses_per_rebuild
 }
 
-// Forgets the keys at the places that aren't wanted, and makes a perfect hash of the others.
-// Returns where each of those was, in order of key. `in_order` says where they are now.
-pub fn Directory.rebuild(edit self, is_wanted: fn(Place) -> Bool) -> List<Place> {
+// Makes a perfect hash of all the keys. Returns where each was, in order of key, and `in_order`
+// says where they are now.
+pub fn Directory.rebuild(edit self) -> List<Place> {
   @sort()
-  before = @in_order().filter(is_wanted)
+  before = @in_use.take()
   keys = before.map(place => @keys[place])
 
   // Keys that one multiplier crowds into a few buckets get another the next time.

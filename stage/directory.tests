@@ -1,6 +1,6 @@
 import random
 
-type Step = look_up(List<Int>) | rebuild | keep_even
+type Step = look_up(List<Int>) | rebuild
 
 fn Directory.places_of(edit self, keys: [Int]) -> List<Place> {
   keys.map(key => {
@@ -20,9 +20,9 @@ test "each key keeps a place of its own, and the places are listed in order of k
         expect model.get_or_insert(keys[at], place) == place
       }
     } else {
-      kept = model.keys().filter(key => step is :rebuild or key % 2 == 0).sorted()
+      kept = model.keys().sorted()
       before = kept.map(key => model[key])
-      expect directory.rebuild(place => before.has(place)) == before
+      expect directory.rebuild() == before
       model = Map.of(kept, key => (key, directory.places_of([key])[0]))
     }
 
@@ -44,7 +44,7 @@ test "after a rebuild, the perfect hash finds nearly every key" {
   for _ in 0..4 { _ = directory.places_of(keys) }
   expect directory.is_worth_rebuilding()
 
-  _ = directory.rebuild(_ => true)
+  _ = directory.rebuild()
   expect directory.places_of(keys).map(place => directory.keys()[place]) == keys
   expect directory.misses <= keys.size / 100
 }
@@ -54,7 +54,7 @@ test "keys that all fall in one bucket are still told apart" {
   keys = List.filled_by(500, at => Int.wrap(u64(at + 1) *% 0xf1de_83e1_9937_733d))
   var directory = Directory.new()
   _ = directory.places_of(keys)
-  _ = directory.rebuild(_ => true)
+  _ = directory.rebuild()
   expect directory.overflow.size == 499
   expect directory.places_of(keys).map(place => directory.keys()[place]) == keys
   expect directory.key_count() == 500

@@ -5,6 +5,7 @@
 import sorted { SortedMap }
 import ./batch { Batch, Entry }
 import ./cell { Cell, empty_cell }
+import ./churn { Churn }
 import ./directory { Directory, Place, most_guesses }
 import ./partial { PackedRow, Partial }
 import ./totals { Tally, row_of }
@@ -13,12 +14,9 @@ import ./totals { Tally, row_of }
 // further ahead than this gets none, or memory could grow with the square of `max_open_windows`.
 const windows_with_cells = 8
 
-// Keys that have gone quiet are forgotten once there are this many keys for each active one.
-const keys_per_active_key = 4
-const spare_keys = 64
-
 pub type Ledger {
   directory: Directory = Directory.new(),
+  churn: Churn = Churn.new(),
   open: SortedMap<Int, Page> = SortedMap.new(),
   // A window's cells are fewer than the directory's places if keys have been added since.
   cells: Map<Int, List<Cell>> = Map(),
@@ -34,6 +32,7 @@ pub fn Ledger.new() -> Ledger { Ledger {} }
 
 // `closed_through` is the last window that's known to have closed.
 pub fn Ledger.add(edit self, window: Int, batch: Batch, closed_through: Int) {
+  if not @open.has(window) { @open_window(window, closed_through) }
   edit page = @open.get_or_insert(window, Page {})
   page.load += batch.size()
   edit tally = page.tally
@@ -41,10 +40,7 @@ pub fn Ledger.add(edit self, window: Int, batch: Batch, closed_through: Int) {
   if batch.values.is_empty() { return }
   if batch.heavy_key is some(key) {
     tally.add_row(row_of(key, batch.values))
-  } else if window - windows_with_cells > closed_through {
-    for at, key in batch.keys { tally.add([Entry { key, value: batch.values[at] }]) }
-  } else {
-    edit cells = @cells.get_or_insert(window, [])
+  } else if edit @cells.get(window) is some(cells) {
     var places = [Place(0); most_guesses]
     for from in 0..batch.keys.size by most_guesses {
       keys = batch.keys[from..].first_items(most_guesses)
@@ -59,8 +55,18 @@ pub fn Ledger.add(edit self, window: Int, batch: Batch, closed_through: Int) {
       )
     }
 
-    if @directory.is_worth_rebuilding() { @rebuild(_ => true) }
+    if @directory.is_worth_rebuilding() { @rebuild() }
+  } else {
+    for at, key in batch.keys { tally.add([Entry { key, value: batch.values[at] }]) }
   }
+}
+
+// A stale directory is dropped once the windows that use it have closed, and no more join them.
+fn Ledger.open_window(edit self, window: Int, closed_through: Int) {
+  if @churn.is_time_to_retry() and @cells.is_empty() { @churn = Churn.new() }
+  @churn.window_opened(@directory.key_count())
+  if @churn.is_stale and @cells.is_empty() { @directory = Directory.new() }
+  if not @churn.is_stale and window - windows_with_cells <= closed_through { @cells[window] = [] }
 }
 
 fn add_all(
@@ -117,7 +123,8 @@ pub fn Ledger.close_next(edit self, closed_through: Int) -> Report? {
   if take @cells.swap_remove(oldest.key) is some(cells) {
     @directory.sort()
     totals.packed = pack(@directory, cells)
-    if is_mostly_quiet(@directory.key_count(), totals.packed.size) { @forget_quiet_keys(cells) }
+    @churn.window_closed(@directory.key_count(), totals.packed.size, oldest.value.load)
+    if @churn.is_stale and @cells.is_empty() { @directory = Directory.new() }
   }
 
   Report { window: oldest.key, load: oldest.value.load, totals }
@@ -139,26 +146,9 @@ fn pack(directory: Directory, cells: [Cell]) -> List<PackedRow> {
   packed
 }
 
-fn is_mostly_quiet(keys: Size, active: Size) -> Bool {
-  keys > keys_per_active_key * active + spare_keys
-}
-
-// A key is active if it has readings in an open window, or in the one that has just closed.
-fn Ledger.forget_quiet_keys(edit self, just_closed: [Cell]) {
-  var is_active = List.filled(@directory.places(), false)
-  for place, cell in just_closed { is_active[place] = not cell.is_empty() }
-  for _, cells in @cells {
-    for place, cell in cells { is_active[place] |= not cell.is_empty() }
-  }
-
-  if is_mostly_quiet(@directory.key_count(), is_active.count(active => active)) {
-    @rebuild(place => is_active[place])
-  }
-}
-
 // Rebuilds the directory, and moves each open window's cells to their keys' new places.
-fn Ledger.rebuild(edit self, is_wanted: fn(Place) -> Bool) {
-  before = @directory.rebuild(is_wanted)
+fn Ledger.rebuild(edit self) {
+  before = @directory.rebuild()
   for _, edit cells in @cells {
     var moved = List.filled(@directory.places(), empty_cell)
     for rank, place in @directory.in_order() {

@@ -46,8 +46,19 @@ test "keys that have gone quiet are forgotten, but not those of an open window" 
   }
 }
 
+test "keys that turn over slowly keep their cells, and the old ones are forgotten" {
+  var ledger = Ledger.new()
+  for window in 0..200 {
+    pairs = List.filled_by(50, at => (window * 5 + at, 1))
+    ledger.add(window, batch_of(none, pairs), window - 1)
+    report = ledger.close_next(window) else panic("each window has readings")
+    expect report.totals.packed.size == 50 and report.totals.into_rows() == plain_rows(pairs)
+    expect ledger.directory.key_count() <= 300
+  }
+}
+
 test "windows that are far ahead take no more room than their own keys need" {
   var ledger = Ledger.new()
-  for window in 0..100 { ledger.add(window, batch_of(none, [(window, 1)]), -1) }
-  expect ledger.directory.places() == 8
+  for window in 0..100 { ledger.add(window, batch_of(none, [(7, 1)]), -1) }
+  expect ledger.cells.size == 8
 }
