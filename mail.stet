@@ -72,7 +72,7 @@ pub Mailbox is Mailboxes {
       fails Stopped uses tasks {
     if @is_shut { fail Stopped {} }
     refused = @inbox.offer(parcel)
-    if refused is none and @inbox.is_worth_collecting() { @address.has_mail.wake_all() }
+    if refused is not none or @inbox.is_worth_collecting() { @address.has_mail.wake_all() }
     refused
   }
 

@@ -7,6 +7,10 @@ import ./plan { Positive }
 pub const no_window = -1
 pub const last_window = Int.max_value()
 
+// Each open window takes memory. So a source that's further ahead than this gets only a quarter of
+// the queue, which lets the others catch up if they're only short of turns on a core.
+const windows_at_full_speed = 2
+
 pub data Parcel<T: Owned> { source: Size, window: Int, contents: T } where window >= 0
 
 // With these parcels, the receiver has all that it will ever get for windows to `closed_through`.
@@ -50,7 +54,11 @@ pub fn Inbox.offer(edit self, take parcel: Parcel<T>) -> Parcel<T>? {
   claim if result is none { (old parcel).window <= @closed_through + @max_open_windows }
   claim @markers == old @markers and @delivered_through == old @delivered_through
 
-  if @parcels.size >= @capacity { return parcel }
+  is_well_ahead = parcel.window - windows_at_full_speed > @closed_through
+  if @parcels.size >= if is_well_ahead { @capacity.ceil_div(4) } else { @capacity } {
+    return parcel
+  }
+
   if parcel.window - @max_open_windows > @closed_through { return parcel }
   @parcels.push(parcel)
   none
@@ -59,7 +67,7 @@ pub fn Inbox.offer(edit self, take parcel: Parcel<T>) -> Parcel<T>? {
 // Whether enough parcels have gathered to be worth waking the receiver for. Nothing is held up by
 // those that wait until their window closes.
 pub fn Inbox.is_worth_collecting(self) -> Bool {
-  // A source that's waiting for room can count on the receiver having been woken.
+  // A full inbox always is.
   claim if @parcels.size >= @capacity { result }
 
   @parcels.size >= @capacity - @capacity / 4

@@ -24,6 +24,18 @@ test "a full inbox hands a parcel back, but still takes markers" {
   expect inbox.offer(parcel(0, 1)) is none
 }
 
+test "a source that's well ahead gets a quarter of the queue, and the others get all of it" {
+  var inbox = Inbox<Int>.new(2, 8, 8)
+  for _ in 0..2 { expect inbox.offer(parcel(0, 2)) is none }
+  expect inbox.offer(parcel(0, 2)) == parcel(0, 2)
+  for queued in 2..8 {
+    expect inbox.is_worth_collecting() == (queued >= 6)
+    expect inbox.offer(parcel(1, 1)) is none
+  }
+
+  expect inbox.offer(parcel(1, 1)) == parcel(1, 1)
+}
+
 test "a source that's too far ahead waits for the slowest" {
   var inbox = Inbox<Int>.new(2, 9, 2)
   expect inbox.offer(parcel(0, 1)) is none

@@ -41,6 +41,25 @@ test "a window waits for a quiet sender, and is published as soon as that one mo
   expect published_totals().size == 100
 }
 
+test "a sender with many batches isn't held up while it's within its windows" {
+  roomy = Plan { window_length: 100, senders: 2, workers: 2, batch_size: 1 }
+  with Mailboxes = mailboxes(roomy) {
+    simulate(only: [], () => run(roomy, (edit sender) => {
+      if sender.index == 0 {
+        for time in 0..800 by 5 {
+          sender.add(Reading { time, key: 1, value: 1 })
+          Fed.add()
+        }
+      } else {
+        _ = tasks.sleep(1h)
+        expect Fed.total() == 160
+      }
+    }))
+  }
+
+  expect published_totals().map(((_, rows)) => rows[0].count) == List.filled(8, 20)
+}
+
 test "a slow publisher holds the senders back" {
   cores.each(
     plan.threads(),
