@@ -8,7 +8,7 @@
 pub type Place = u32
 
 // The most keys that `guess` takes at once.
-pub const most_guesses = 512
+pub const most_guesses = 256
 
 // A rebuild costs about as much for each key as this many lookups in the Map. Waiting until that
 // much has been lost keeps rebuilds from ever costing more than the lookups did.
@@ -44,18 +44,35 @@ pub fn Directory.keys(self) -> [Int] { @keys }
 
 // Works out where the perfect hash puts each key. A guess is right if `keys()` has that key there.
 // It goes in passes, so that all but the reading of the pilots is done by vector instructions.
+// Between them, `places` holds each key's bucket and then its pilot.
 pub simd fn Directory.guess(self, keys: [Int], edit places: [Place]) {
   require places.size == keys.size, keys.size <= most_guesses
 
+  whole = keys.size / 16 * 16
   var folded = [u32(0); most_guesses]
-  for at, key in keys {
-    mixed = @hash.mix(key)
-    places[at] = @hash.bucket_of(mixed)
-    folded[at] = fold(mixed)
+  for at in 0..whole by 8 {
+    var mixed = [u64(0); 8]
+    for k in 0..8 { mixed[k] = @hash.mix(keys[at + k]) }
+    for k in 0..8 { places[at + k] = @hash.bucket_of(mixed[k]) }
+    for k in 0..8 { folded[at + k] = fold(mixed[k]) }
   }
 
-  for edit place in places { place = u32(@hash.pilots[place]) }
-  for at, edit place in places { place = @hash.place_of(folded[at], place) }
+  // Written out four times, this spends less on the loop itself.
+  pilots = @hash.pilots[..]
+  for at in 0..whole by 4 {
+    places[at] = u32(pilots[places[at]])
+    places[at + 1] = u32(pilots[places[at + 1]])
+    places[at + 2] = u32(pilots[places[at + 2]])
+    places[at + 3] = u32(pilots[places[at + 3]])
+  }
+
+  for at in 0..whole by 16 {
+    var row = [Place(0); 16]
+    for k in 0..16 { row[k] = @hash.place_of(folded[at + k], places[at + k]) }
+    for k in 0..16 { places[at + k] = row[k] }
+  }
+
+  for at in whole..keys.size { places[at] = @hash.guess(keys[at]) }
 }
 
 // Returns the place of a key whose guess was wrong, and gives it one if it's new.
@@ -122,8 +139,7 @@ fn Directory.fill(edit self, keys: [Int]) {
   @in_use = List.filled(keys.size, 0)
   @sorted = keys.size
   for rank, key in keys {
-    mixed = @hash.mix(key)
-    var place = @hash.place_of(fold(mixed), @hash.pilots[@hash.bucket_of(mixed)])
+    var place = @hash.guess(key)
     is_taken = rank > 0 and (place == @in_use[0] or @keys[place] != first)
     if is_taken {
       place = Place(@keys.size)
@@ -134,6 +150,11 @@ fn Directory.fill(edit self, keys: [Int]) {
     @keys[place] = key
     @in_use[rank] = place
   }
+}
+
+inline fn PerfectHash.guess(self, key: Int) -> Place {
+  mixed = @mix(key)
+  @place_of(fold(mixed), @pilots[@bucket_of(mixed)])
 }
 
 inline fn PerfectHash.mix(self, key: Int) -> u64 { u64.wrap(key) *% @multiplier }

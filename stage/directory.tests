@@ -49,6 +49,16 @@ test "after a rebuild, the perfect hash finds nearly every key" {
   expect directory.misses <= keys.size / 100
 }
 
+test "guessing many keys at once gives the places that guessing each alone does" (seed: u8) {
+  var rng = random.new(seed), directory = Directory.new()
+  keys = List.filled_by(Int(seed) + 1, _ => Int.wrap(rng.next()))
+  _ = directory.places_of(keys)
+  _ = directory.rebuild()
+  var guesses = List.filled(keys.size, Place(0))
+  directory.guess(keys, edit guesses)
+  expect guesses == keys.map(key => directory.hash.guess(key))
+}
+
 test "keys that all fall in one bucket are still told apart" {
   // The first rebuild's multiplier turns these into 1, 2, 3 and so on.
   keys = List.filled_by(500, at => Int.wrap(u64(at + 1) *% 0xf1de_83e1_9937_733d))

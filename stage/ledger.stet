@@ -14,6 +14,11 @@ import ./totals { Tally, row_of }
 // further ahead than this gets none, or memory could grow with the square of `max_open_windows`.
 const windows_with_cells = 8
 
+// How many readings ahead a worker asks the processor for things. A batch starts out in the cache
+// of its sender's core, and the cells may have been left in another's.
+const key_prefetch_distance = 2 * most_guesses
+const cell_prefetch_distance = 24
+
 pub type Ledger {
   directory: Directory = Directory.new(),
   churn: Churn = Churn.new(),
@@ -106,8 +111,12 @@ fn add_until_stuck(
   require known.size == cells.size, keys.size == guesses.size, values.size == guesses.size
 
   for at, place in guesses {
-    // The keys after these are still in the cache of the sender's core.
-    keys.prefetch(at + most_guesses)
+    keys.prefetch(at + key_prefetch_distance)
+    if guesses.get(at + cell_prefetch_distance) is some(later) {
+      known.prefetch(later)
+      cells.prefetch(later)
+    }
+
     if place >= known.size or known[place] != keys[at] { return at }
     if not cells[place].add(values[at]) { return at }
   }
