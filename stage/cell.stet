@@ -6,6 +6,7 @@ import ./totals { Row }
 const count_shift = 24
 
 pub type Cell { count_and_sum: u32, min: u16, max: u16 }
+  claim @count_and_sum % (1 << count_shift) <= (@count_and_sum >> count_shift) * 65_535
 
 pub const empty_cell = Cell { count_and_sum: 0, min: 65_535, max: 0 }
 
@@ -13,6 +14,21 @@ pub inline fn Cell.is_empty(self) -> Bool { @count_and_sum == 0 }
 
 // Returns false, and changes nothing, if the cell is full.
 pub inline fn Cell.add(edit self, value: u16) -> Bool {
+  spec before = (old self).row(0)
+
+  claim result == (before.count < 255)
+  claim if result {
+    @row(0) == Row {
+      key: 0,
+      count: before.count + 1,
+      sum: before.sum + value,
+      min: min(before.min, value),
+      max: max(before.max, value),
+    }
+  } else {
+    self == old self
+  }
+
   @count_and_sum = @count_and_sum.checked_add((1 << count_shift) + u32(value)) else return false
   @min = min(@min, value)
   @max = max(@max, value)

@@ -74,6 +74,7 @@ fn Ledger.open_window(edit self, window: Int, closed_through: Int) {
   if not @churn.is_stale and window - windows_with_cells <= closed_through { @cells[window] = [] }
 }
 
+// Adds each value to its key's cell, and moves a cell that has filled up to the tally.
 fn add_all(
   edit directory: Directory,
   edit cells: List<Cell>,

@@ -69,9 +69,26 @@ pub fn merge_all(take partials: List<Partial>) -> Partial {
 
 // Merges two lists that have no key in common.
 fn interleave(left: [PackedRow], right: [PackedRow]) -> List<PackedRow> {
+  claim every row: PackedRow {
+    result.count(r => r == row) == left.count(r => r == row) + right.count(r => r == row)
+  }
+
+  claim if is_in_order(left) and is_in_order(right) { is_in_order(result) }
+
   var merged = List<PackedRow>(), i = 0, j = 0
   merged.reserve_exact(left.size + right.size)
   while i < left.size and j < right.size {
+    invariant every row: PackedRow {
+      merged.count(r => r == row)
+        == left[..i].count(r => r == row) + right[..j].count(r => r == row)
+    }
+
+    invariant if is_in_order(left) and is_in_order(right) {
+      is_in_order(merged) and every row in merged {
+        (i == left.size or row.key <= left[i].key) and (j == right.size or row.key <= right[j].key)
+      }
+    }
+
     // Which side comes next is a toss-up, so this indexes by it instead of branching.
     is_right = Int(right[j].key < left[i].key)
     merged.push([left[i], right[j]][is_right])
@@ -82,4 +99,8 @@ fn interleave(left: [PackedRow], right: [PackedRow]) -> List<PackedRow> {
   merged.extend(left[i..])
   merged.extend(right[j..])
   merged
+}
+
+spec fn is_in_order(packed: [PackedRow]) -> Bool {
+  every at in 1..packed.size { packed[at - 1].key <= packed[at].key }
 }

@@ -40,6 +40,14 @@ pub fn Tally.add(edit self, entries: [Entry]) {
 
 // Adds totals that were counted some other way.
 pub fn Tally.add_row(edit self, more: Row) {
+  claim every key: Int {
+    @count_of(key) == (old self).count_of(key) + if key == more.key { more.count } else { 0 }
+  }
+
+  claim every key: Int {
+    @sum_of(key) == (old self).sum_of(key) + if key == more.key { more.sum } else { 0 }
+  }
+
   if edit @rows.get(more.key) is some(row) {
     row = combine(row, more)
   } else {
