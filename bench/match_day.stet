@@ -11,7 +11,7 @@ const minute = 60_000
 // Readings are made up this many at a time.
 const group = 128
 
-data Day {
+pub data Day {
   minutes: Int = 180,
   // How many readings each sender has in a minute, and how many it hands over at once.
   readings: Int = 1_000_000,
@@ -127,7 +127,8 @@ fn Summary.text(self) -> Text {
   "{@windows} windows, {@rows} rows, {@readings} readings, checksum {@checksum.hex(16)}"
 }
 
-fn Day.run(self) -> Text {
+// Returns a line that sums up what was published.
+pub fn Day.run(self) -> Text {
   plan = Plan { window_length: minute, senders: 2, workers: @workers }
   with Report = Summary {}, Mailboxes = heavykeys.mailboxes(plan) {
     cores.each(plan.threads(), thread => {

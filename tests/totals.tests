@@ -51,6 +51,24 @@ test "times at both ends of the range work, and the empty windows between them a
   expect published_totals() == plain_totals(plan.window_length, readings)
 }
 
+test "a late reading in a long slice is refused at its own position" {
+  late = each(1, 7, 8, 63, 99)
+  readings = List.filled_by(100, at => Reading {
+    time: if at == late { 9 } else { 10 },
+    key: at % 7,
+    value: at,
+  })
+
+  plan = Plan { window_length: 10 }
+  with Mailboxes = mailboxes(plan) {
+    run(plan, (edit sender) => {
+      expect sender.add_all(readings) fails Late { time: 9, position: late }
+    })
+  }
+
+  expect published_totals() == plain_totals(10, readings[..late])
+}
+
 test "a late reading is refused, and the sender carries on" {
   readings = [15, 11, 9, 12].map(time => Reading { time, key: 1, value: time })
   plan = Plan { window_length: 10 }
