@@ -20,10 +20,7 @@ pub const max_lanes = 24
 const no_lane = 255
 
 // How many readings ahead a sender asks the processor for, in case they aren't in its cache.
-const prefetch_distance = 128
-
-// A slice of up to this size has probably just been written, so it isn't worth prefetching.
-const cached_readings = 4096
+const prefetch_distance = 256
 
 type Count = Int where 0 <= it <= block_size
 
@@ -79,10 +76,7 @@ pub simd fn Sifter.sift(
   table = partitions[..256]
   var at: Size = 0, count: Size = 0
   while at + group <= readings.size and count <= limit and at - count <= top_limit {
-    if readings.size > cached_readings {
-      for line in 0..3 { readings.prefetch(at + prefetch_distance + 3 * line) }
-    }
-
+    for half in 0..2 { readings.prefetch(at + prefetch_distance + half * group / 2) }
     var times = [0; group], keys = [0; group], values = [0; group], misfits: u8 = 0, others: u8 = 0
     for k in 0..group { times[k] = readings[at + k].time }
     for k in 0..group { keys[k] = readings[at + k].key }
