@@ -27,6 +27,8 @@
 - A heavy key's candidates are its home worker and the ones after it. There are four times its share
   of the workers, rounded up, and at least two, as far as `workers` and `max_spread` allow.
 - The same readings and plan always give the same totals and loads, however the threads are timed.
+- A thread that's more than two windows ahead of the slowest of its kind can fill only a quarter of
+  `queue_size`, rounded up, before it waits for the queue to be emptied.
 - Once a sender has failed with `Stopped`, it closes no more windows, even if `feed` catches that.
 - It's a panic to run a thread twice with one set of mailboxes, or with a number outside the plan.
   If fewer than `plan.threads()` are started, they wait forever.

@@ -70,33 +70,50 @@ then with it. This is its fifth minute both ways:
          4  1,400,477  1078543049  40..1500   25% 24% 25% 25%           3
 
 ## Speed
-`stet build bench/main.stet -o tmp/bench && tmp/bench` counts 20 million readings with one sender
-and three workers. These are millions of readings a second on a shared four-core machine, where runs
-differ by a third or more.
+`stet build bench/match_day.stet -o tmp/match_day && tmp/match_day` runs a carrier's match day: 360
+million readings from 100,000 towers, with two senders and four workers. On a shared four-core
+machine, where runs differ by a third or more, it takes about 1 s and 31 MB. That's with AVX-512,
+and it takes about 1.6 s with only AVX2.
+
+The stage is at its fastest when:
+- **Values are from 0 to 65,535,** as packets' sizes are.
+- **Most keys come back in each window.**
+- **`add_all` gets hundreds of readings at a time.**
+
+Anything else is counted just as exactly, but takes about three times as long.
+
+`stet build bench/main.stet -o tmp/bench && tmp/bench` counts 20 million readings that are already
+in memory, with one sender and three workers. These are millions of readings a second.
 
 | Towers | Stadium's share | One plain thread | Not spread | Spread |
 |-:|-:|-:|-:|-:|
-| 10,000 | 0% | 53 | 119 | 122 |
-| 10,000 | 90% | 59 | 85 | 132 |
-| 300,000 | 0% | 19 | 65 | 60 |
-| 300,000 | 90% | 37 | 71 | 123 |
+| 10,000 | 0% | 103 | 218 | 209 |
+| 10,000 | 90% | 82 | 209 | 250 |
+| 300,000 | 0% | 12 | 110 | 103 |
+| 300,000 | 90% | 38 | 106 | 171 |
 
-Spreading helps only while a worker is the slowest part. One sender can feed about two.
+Spreading helps only while a worker is the slowest part.
 
 ## What's proved and what's tested
-These are proved of the parts, for every input:
-- Adding a batch to a worker's tally, and merging two lists of partial totals, keep each key's count
-  and sum exact. Merging two sorted lists gives a sorted one, with one row for each key.
+A worker keeps most totals in small packed cells, and the rest in a plain tally. These are proved of
+the parts, for every input:
+- Adding a value to a cell keeps its count, sum, minimum and maximum exact. A cell refuses a value
+  only when it's full, and is then unchanged.
+- Adding readings or totals to a tally, and merging two lists of a tally's rows, keep each key's
+  count and sum exact. Merging two sorted lists gives a sorted one, with one row for each key.
+- Merging two lists of cells loses and repeats none of them, and keeps them in order of key.
 - A thread's inbox closes a window exactly when every source has reported on it. It doesn't lose or
   repeat what it accepts, deliver anything for a window that it has already reported closed, or hold
   more than its limit. That a source sends nothing behind its own marker is checked on every call.
 - Given an estimate, a key gets several workers only if its share is over the threshold, or it was
   heavy and hasn't cooled. It never gets more than the plan allows.
 - The worker that's picked from a key's candidates has the least load of any of them.
-- Adding a key to the sketch raises no other key's estimate, and its own by at most one. The sketch
-  never outgrows its size.
+- Adding keys to the sketch raises no key's estimate by more than the times that it was among them.
+  The sketch never outgrows its size.
 
-The rest is only tested: minimums and maximums, sampling, how low an estimate can be, keeping track
-of loads, routing, and the threads that join the parts, including stopping and not deadlocking. The
-whole stage is compared with a plain count under many simulated orders of threads, and on up to 256
-real ones.
+The rest is only tested. That's finding a key's cell, putting cells and tallies together, adding up
+a heavy key's batch, a tally's minimums and maximums, sampling, how low an estimate can be, keeping
+track of loads, routing, and the threads that join the parts, including stopping and not
+deadlocking. The router and the sketch are compared with plain versions of themselves. The whole
+stage is compared with a plain count under many simulated orders of threads, and on up to 256 real
+ones.

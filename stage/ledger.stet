@@ -1,7 +1,7 @@
 // The pure half of a worker: its running totals for each window that's open.
 //
 // Most readings are added to a cell, at the place that the directory gives their key. Whatever a
-// cell can't hold goes into a plain tally, and the two are put together when the window closes.
+// cell can't hold goes into a plain tally, and a window's report has both.
 import sorted { SortedMap }
 import ./batch { Batch, Entry }
 import ./cell { Cell, empty_cell }

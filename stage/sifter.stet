@@ -1,6 +1,7 @@
-// Sorts a block of readings into their lanes with vector instructions, in two steps. `sift` checks
-// the readings, and sets aside the values of the heaviest key, which then need no more work. `deal`
-// shares out the rest. Neither has a branch or a counter in memory that depends on a reading's key.
+// Sorts a block of readings into their lanes with vector instructions. `sift` checks the readings,
+// and sets aside the values of the heaviest key, which then need no more work. `find_homes` and
+// `divert` give the rest their lanes, and `pick` copies out one lane's. None of them branches on a
+// reading's key.
 import masks
 import ./lanes { home_of }
 import ./plan { ThreadCount }
@@ -12,7 +13,7 @@ pub const group = 8
 // With the readings themselves, a block of this size just fits in a core's fastest cache.
 const block_size = 1024
 
-// Dealing makes a pass for each lane, so with more than this it's quicker to take each reading
+// Picking makes a pass for each lane, so with more than this it's quicker to take each reading
 // alone.
 pub const max_lanes = 24
 
