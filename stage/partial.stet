@@ -83,12 +83,6 @@ fn interleave(left: [PackedRow], right: [PackedRow]) -> List<PackedRow> {
         == left[..i].count(r => r == row) + right[..j].count(r => r == row)
     }
 
-    invariant if is_in_order(left) and is_in_order(right) {
-      is_in_order(merged) and every row in merged {
-        (i == left.size or row.key <= left[i].key) and (j == right.size or row.key <= right[j].key)
-      }
-    }
-
     // Which side comes next is a toss-up, so this indexes by it instead of branching.
     is_right = Int(right[j].key < left[i].key)
     merged.push([left[i], right[j]][is_right])

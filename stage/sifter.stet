@@ -146,6 +146,7 @@ pub simd fn Sifter.pick(edit self, lane: u8) {
   table = partitions[..256]
   var count: Size = 0
   for number in 0..@count.ceil_div(group) {
+    // This is why the stores below need no guards, which would keep them from being vectors.
     invariant count <= number * group
 
     at = number * group

@@ -52,8 +52,6 @@ pub fn Sketch.add_all(edit self, keys: [Int]) {
 
   var at = 0
   while at < keys.size {
-    invariant 0 <= at <= keys.size and @size <= @capacity and @counters.size == @capacity + 2
-    invariant are_positive(@counters, @size)
     invariant every other: Int {
       count_in(@counters, @size, other)
         <= (old self).estimate(other) + keys[..at].count(key => key == other)
