@@ -1,8 +1,15 @@
 // The arithmetic of the stage: a worker's running totals, and the merging of several workers'.
 import ./batch { Entry }
+import ./exact { Totals, counted, one, plus, total, total_of_both }
 
 // The totals of one key. The sum has 128 bits, so that it's exact whatever the values are.
 pub data Row { key: Int, count: Int, sum: i128, min: Int, max: Int }
+
+// What this row adds to a key's totals.
+pub spec fn part_of(row: Row, key: Int) -> Totals? {
+  if row.key != key { return none }
+  Totals { count: row.count, sum: row.sum, min: row.min, max: row.max }
+}
 
 // One worker's totals for one window. An open-addressed table was no faster than a Map, up to tens
 // of thousands of keys for each worker.
@@ -11,25 +18,18 @@ pub type Tally { rows: Map<Int, Row> = Map() }
 
 pub fn Tally.new() -> Tally { Tally {} }
 
-spec fn Tally.count_of(self, key: Int) -> Int {
-  if @rows.get(key) is some(row) { row.count } else { 0 }
-}
-
-spec fn Tally.sum_of(self, key: Int) -> Int {
-  if @rows.get(key) is some(row) { row.sum } else { 0 }
-}
+pub spec fn Tally.totals(self, key: Int) -> Totals? { part_of(try @rows.get(key), key) }
 
 pub fn Tally.add(edit self, entries: [Entry]) {
   claim every key: Int {
-    @count_of(key) == (old self).count_of(key) + entries.count(e => e.key == key)
+    @totals(key) == plus((old self).totals(key), counted(entries, key))
   }
 
-  claim every key: Int {
-    @sum_of(key)
-      == (old self).sum_of(key) + entries.sum(e => if e.key == key { e.value } else { 0 })
-  }
+  for at, Entry { key, value } in entries {
+    invariant every other: Int {
+      @totals(other) == plus((old self).totals(other), counted(entries[..at], other))
+    }
 
-  for Entry { key, value } in entries {
     edit row = @rows.get_or_insert(key, Row { key, count: 0, sum: 0, min: value, max: value })
     row.count += 1
     row.sum += value
@@ -41,11 +41,7 @@ pub fn Tally.add(edit self, entries: [Entry]) {
 // Adds totals that were counted some other way.
 pub fn Tally.add_row(edit self, more: Row) {
   claim every key: Int {
-    @count_of(key) == (old self).count_of(key) + if key == more.key { more.count } else { 0 }
-  }
-
-  claim every key: Int {
-    @sum_of(key) == (old self).sum_of(key) + if key == more.key { more.sum } else { 0 }
+    @totals(key) == plus((old self).totals(key), part_of(more, key))
   }
 
   if edit @rows.get(more.key) is some(row) {
@@ -78,19 +74,20 @@ pub simd fn row_of(key: Int, values: [u16]) -> Row {
 
 // Workers do the sorting, since there are more of them than there are mergers.
 pub fn Tally.sorted_rows(self) -> List<Row> {
+  claim is_in_order(result)
+  claim every key: Int { in_rows(result, key) == @totals(key) }
+
   var rows = @rows.values()
   rows.sort_by_int(row => row.key)
+  prove is_in_order(rows)
+  prove every key: Int { in_rows(rows, key) == @totals(key) } by { one_row_each(rows, key) }
   rows
 }
 
 // Merges two lists that are sorted by key into one, with a single row for each key.
 pub fn merge(left: [Row], right: [Row]) -> List<Row> {
   claim every key: Int {
-    count_in(result, key) == count_in(left, key) + count_in(right, key)
-  }
-
-  claim every key: Int {
-    sum_in(result, key) == sum_in(left, key) + sum_in(right, key)
+    in_rows(result, key) == plus(in_rows(left, key), in_rows(right, key))
   }
 
   claim if is_in_order(left) and is_in_order(right) { is_in_order(result) }
@@ -99,11 +96,7 @@ pub fn merge(left: [Row], right: [Row]) -> List<Row> {
   merged.reserve(left.size + right.size)
   while i < left.size and j < right.size {
     invariant every key: Int {
-      count_in(merged, key) == count_in(left[..i], key) + count_in(right[..j], key)
-    }
-
-    invariant every key: Int {
-      sum_in(merged, key) == sum_in(left[..i], key) + sum_in(right[..j], key)
+      in_rows(merged, key) == plus(in_rows(left[..i], key), in_rows(right[..j], key))
     }
 
     invariant if is_in_order(left) and is_in_order(right) {
@@ -125,6 +118,10 @@ pub fn merge(left: [Row], right: [Row]) -> List<Row> {
     }
   }
 
+  proof rows_join(merged, left[i..])
+  proof rows_join(merged + left[i..], right[j..])
+  proof rows_join(left[..i], left[i..])
+  proof rows_join(right[..j], right[j..])
   merged.extend(left[i..])
   merged.extend(right[j..])
   merged
@@ -140,15 +137,31 @@ pub fn combine(a: Row, b: Row) -> Row {
   }
 }
 
-spec fn count_in(rows: [Row], key: Int) -> Int {
-  rows.sum(row => if row.key == key { row.count } else { 0 })
-}
-
-spec fn sum_in(rows: [Row], key: Int) -> Int {
-  rows.sum(row => if row.key == key { row.sum } else { 0 })
-}
+// One key's totals in a list of rows.
+pub spec fn in_rows(rows: [Row], key: Int) -> Totals? { total(rows, row => part_of(row, key)) }
 
 // No key has two rows, either.
-spec fn is_in_order(rows: [Row]) -> Bool {
-  every at in 1..rows.size { rows[at - 1].key < rows[at].key }
+pub spec fn is_in_order(rows: [Row]) -> Bool {
+  every later in 0..rows.size {
+    every earlier in 0..later { rows[earlier].key < rows[later].key }
+  }
+}
+
+pub proof fn rows_join(left: [Row], right: [Row]) {
+  claim every key: Int {
+    in_rows(left + right, key) == plus(in_rows(left, key), in_rows(right, key))
+  } by {
+    total_of_both(left, right, row => part_of(row, key))
+  }
+}
+
+// In a list that's in order, a key's row has all of its totals, and only a key with none has no
+// row.
+pub proof fn one_row_each(rows: [Row], key: Int) {
+  require is_in_order(rows)
+
+  claim every row in rows { row.key != key or in_rows(rows, key) == part_of(row, key) }
+  claim (in_rows(rows, key) is none) == every row in rows { row.key != key }
+
+  if not rows.is_empty() { one_row_each(rows[..rows.size - 1], key) }
 }
