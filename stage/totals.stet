@@ -55,12 +55,26 @@ pub fn Tally.add_row(edit self, more: Row) {
 pub simd fn row_of(key: Int, values: [u16]) -> Row {
   require not values.is_empty()
 
+  claim result.key == key and result.count == values.size and result.sum == values.sum()
+  claim every value in values { result.min <= value <= result.max }
+  claim (any value in values { value == result.min })
+    and any value in values { value == result.max }
+
   var sum: i128 = 0, least = values[0], greatest = values[0]
 
   // This many values can't overflow 32 bits, and a vector holds twice as many of those as of Ints.
-  for chunk in values.chunks(65_536) {
+  for from in 0..values.size by 65_536 {
+    invariant sum == values[..min(from, values.size)].sum()
+    invariant every at in 0..min(from, values.size) { least <= values[at] <= greatest }
+    invariant values.has(least) and values.has(greatest)
+
+    chunk = values[from..].first_items(65_536)
     var chunk_sum: u32 = 0
-    for value in chunk {
+    for at, value in chunk {
+      invariant chunk_sum == chunk[..at].sum() and chunk_sum <= 65_535 * at
+      invariant every earlier in 0..from + at { least <= values[earlier] <= greatest }
+      invariant values.has(least) and values.has(greatest)
+
       chunk_sum +%= u32(value)
       least = min(least, value)
       greatest = max(greatest, value)
