@@ -129,14 +129,15 @@ fn add_until_stuck(
 pub fn Ledger.close_next(edit self, closed_through: Int) -> Report? {
   if (try @open.first()).key > closed_through { return none }
   oldest = try @open.pop_first()
-  var totals = Partial { rows: oldest.value.tally.sorted_rows() }
+  var packed = List<PackedRow>()
   if take @cells.swap_remove(oldest.key) is some(cells) {
     @directory.sort()
-    totals.packed = pack(@directory, cells)
-    @churn.window_closed(@directory.key_count(), totals.packed.size, oldest.value.load)
+    packed = pack(@directory, cells)
+    @churn.window_closed(@directory.key_count(), packed.size, oldest.value.load)
     if @churn.is_stale and @cells.is_empty() { @directory = Directory.new() }
   }
 
+  totals = Partial.new(packed, oldest.value.tally.sorted_rows())
   Report { window: oldest.key, load: oldest.value.load, totals }
 }
 

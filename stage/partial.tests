@@ -1,3 +1,5 @@
+import sim
+import tasks
 import ./cell { empty_cell }
 import ./plain { plain_rows }
 
@@ -38,3 +40,12 @@ test "a search finds every position" {
 }
 
 expect merge_all([]).into_rows() == []
+
+test "a key that two workers have packed is never published in two rows" {
+  var cell = empty_cell
+  expect cell.add(1)
+  homes: List<List<Int>> = [[1, 5], [3], [5, 8]]
+  partials = homes.map(keys => Partial { packed: keys.map(key => PackedRow { key, cell }) })
+  sim.allow_panics(1)
+  expect tasks.isolated(() => merge_all(partials).into_rows()) fails tasks.StopReport { .. }
+}
