@@ -6,7 +6,7 @@ test "parcels from two threads all arrive through a small mailbox, before their 
     cores.each(3, thread => {
       if thread < 2 {
         var outlet = Outlet.new(thread, 2, 1)
-        for window in [0, 0, 1, 5 + thread] { outlet.send(0, window, :readings(Batch {})) }
+        for window in [0, 0, 1, 5 + thread] { outlet.send(0, window, :readings(Batch.new(none))) }
         outlet.mark(last_window)
         return
       }

@@ -5,14 +5,33 @@
 pub data Entry { key: Int, value: Int }
 
 // The readings are in no particular order. Its parcel says which window they belong to.
-pub data Batch {
+pub type Batch {
   // The key of every reading, if there's just one.
-  heavy_key: Int? = none,
+  pub readonly heavy_key: Int? = none,
   // Otherwise, the key of each of `values`.
-  keys: List<Int> = [],
-  values: List<u16> = [],
+  pub readonly keys: List<Int> = [],
+  pub readonly values: List<u16> = [],
   // The readings whose values don't fit in `values`.
-  wide: List<Entry> = [],
+  pub readonly wide: List<Entry> = [],
+}
+  claim @keys.size == if @heavy_key is none { @values.size } else { 0 }
+
+// An empty batch for that heavy key, or for ordinary keys.
+pub fn Batch.new(heavy_key: Int?) -> Batch { Batch { heavy_key } }
+
+// The readings that it holds.
+pub spec fn Batch.entries(self) -> [Entry] { @narrow() + @wide }
+
+pub spec fn Batch.narrow(self) -> [Entry] {
+  if @heavy_key is some(key) { all_for(key, @values) } else { paired(@keys, @values) }
+}
+
+pub spec fn all_for(key: Int, values: [u16]) -> [Entry] {
+  values.map(value => Entry { key, value })
+}
+
+pub spec fn paired(keys: [Int], values: [u16]) -> [Entry] {
+  range_list(0, min(keys.size, values.size)).map(at => Entry { key: keys[at], value: values[at] })
 }
 
 pub fn Batch.size(self) -> Int { @values.size + @wide.size }
@@ -26,6 +45,21 @@ pub inline fn Batch.push(edit self, key: Int, value: Int) {
   } else {
     @wide.push(Entry { key, value })
   }
+}
+
+// Adds readings of ordinary keys.
+pub inline fn Batch.extend(edit self, keys: [Int], values: [u16]) {
+  require @heavy_key is none, keys.size == values.size
+
+  @keys.extend(keys)
+  @values.extend(values)
+}
+
+// Adds readings of the heavy key.
+pub inline fn Batch.extend_heavy(edit self, values: [u16]) {
+  require @heavy_key is not none
+
+  @values.extend(values)
 }
 
 // Batches that have been counted, and can be filled again. That takes far less memory than freeing

@@ -48,3 +48,11 @@ pub proof fn total_of_both<T: Exact>(left: [T], right: [T], part: fn(T) -> Total
 
   if not right.is_empty() { total_of_both(left, right[..right.size - 1], part) }
 }
+
+pub proof fn counted_join(left: [Entry], right: [Entry]) {
+  claim every key: Int {
+    counted(left + right, key) == plus(counted(left, key), counted(right, key))
+  } by {
+    total_of_both(left, right, entry => if entry.key == key { one(entry.value) } else { none })
+  }
+}

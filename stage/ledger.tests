@@ -2,7 +2,7 @@ import random
 import ./plain { plain_rows }
 
 fn batch_of(heavy_key: Int?, pairs: [(Int, Int)]) -> Batch {
-  var batch = Batch { heavy_key }
+  var batch = Batch.new(heavy_key)
   for (key, value) in pairs { batch.push(key, value) }
   batch
 }

@@ -18,7 +18,7 @@ pub data Shipment { worker: Int, batch: Batch }
 // always start at its home, so senders that disagree about its share still pick the same workers.
 data Candidates { first: Int, count: Int }
 
-type Lane { candidates: Candidates, batch: Batch = Batch {} }
+type Lane { candidates: Candidates, batch: Batch = Batch.new(none) }
 
 pub type Router {
   plan: Plan,
@@ -90,7 +90,7 @@ fn Router.route_block(edit self, readings: [Reading], start: Time, length: Int) 
 
   for lane in 0..@lanes.size {
     if lane == @top_lane {
-      @lanes[lane].batch.values.extend(@sifter.top_values())
+      @lanes[lane].batch.extend_heavy(@sifter.top_values())
     } else {
       @deal_to(lane)
     }
@@ -107,15 +107,14 @@ fn Router.deal_to(edit self, lane: Int) {
   @sifter.pick(u8(lane))
   count = @sifter.picked_values().size
   if lane >= @plan.workers {
-    @lanes[lane].batch.values.extend(@sifter.picked_values())
+    @lanes[lane].batch.extend_heavy(@sifter.picked_values())
     return
   }
 
   var from = 0
   while from < count {
     to = from + min(count - from, @room_in(lane))
-    @lanes[lane].batch.keys.extend(@sifter.picked_keys()[from..to])
-    @lanes[lane].batch.values.extend(@sifter.picked_values()[from..to])
+    @lanes[lane].batch.extend(@sifter.picked_keys()[from..to], @sifter.picked_values()[from..to])
     if @room_in(lane) == 0 { @dispatch(lane) }
     from = to
   }
@@ -196,7 +195,7 @@ fn Router.review(edit self) {
   for key, count in @spotter.heavy {
     @lanes.push(Lane {
       candidates: Candidates { first: home_of(key, workers), count },
-      batch: Batch { heavy_key: key },
+      batch: Batch.new(key),
     })
   }
 
