@@ -1,7 +1,7 @@
 // Decides which of a sender's keys are heavy, and how many workers each of them gets.
 import random
 import ./plan { Plan }
-import ./sketch { Counter, Sketch }
+import ./sketch { Counter, Sketch, estimate_is_close }
 
 // Readings are sampled so that a key at the threshold is seen about this often between reviews.
 // That estimates its share to within a tenth or so, and keeps the sketch out of the hot loop.
@@ -18,7 +18,7 @@ const candidates_per_fair_share = 4
 const samples_at_once = 512
 
 pub type Spotter {
-  plan: Plan,
+  pub readonly plan: Plan,
   sketch: Sketch,
   rng: random.Rng,
   mean_gap: Int,
@@ -31,8 +31,19 @@ pub type Spotter {
   // The one of those with the largest share.
   pub readonly heaviest: Int? = none,
 }
+  claim every _, count in @heavy { 2 <= count <= @plan.workers and count <= @plan.max_spread }
+  claim if @heaviest is some(key) { @heavy.has(key) }
+  // No reading is sampled twice, and the sketch is large enough for the threshold.
+  claim @until_sample >= 0 and @until_review >= 0
+  claim @sketch.seen + @samples.size + @until_review <= @plan.review_every
+  claim @sketch.capacity * @plan.heavy_per_mille >= 8000 or @sketch.capacity >= @plan.review_every
+
+// The keys that have been sampled since the last review.
+pub spec fn Spotter.sampled(self) -> [Int] { @sketch.given + @samples }
 
 pub fn Spotter.new(plan: Plan, seed: Int) -> Spotter {
+  claim result.plan == plan and result.heavy.is_empty() and result.until_review == plan.review_every
+
   samples = (samples_at_threshold * 1000).ceil_div(plan.heavy_per_mille)
   counters = (counters_per_heavy_key * 1000).ceil_div(plan.heavy_per_mille)
   Spotter {
@@ -49,8 +60,12 @@ pub fn Spotter.new(plan: Plan, seed: Int) -> Spotter {
 pub fn Spotter.observe(edit self, count: Size, key_at: fn(Int) -> Int) {
   require count <= @until_review
 
+  claim @until_review == old @until_review - count
+
   var rng = @rng, at = @until_sample
   while at < count {
+    invariant 0 <= at and @samples.size <= old @samples.size + min(at, count)
+
     @samples.push(key_at(at))
 
     // A fixed gap could fall in step with towers that report in turn.
@@ -64,24 +79,102 @@ pub fn Spotter.observe(edit self, count: Size, key_at: fn(Int) -> Int) {
 }
 
 fn Spotter.update_sketch(edit self) {
+  claim @sketch.given == (old self).sampled() and @samples.is_empty()
+
   @sketch.add_all(@samples)
   @samples.clear()
 }
 
 // Decides again which keys are heavy, from the readings since the last review.
 pub fn Spotter.review(edit self) {
+  spec sampled = (old self).sampled()
+  spec can_spread = (old @plan).workers > 1 and (old @plan).max_spread > 1
+
+  // A key is heavy only if its share of the samples is over the threshold, or over half of that if
+  // it was heavy already.
+  claim every key: Int {
+    if @heavy.has(key) {
+      is_over(sampled, key, @plan, if (old @heavy).has(key) { 4 } else { 8 })
+    }
+  }
+
+  // It's sure to be heavy if its share is an eighth of the threshold more than that.
+  claim every key: Int {
+    if can_spread and is_over(sampled, key, @plan, if (old @heavy).has(key) { 5 } else { 9 }) {
+      @heavy.has(key)
+    }
+  }
+
+  claim @sampled().is_empty() and @until_review == @plan.review_every
+
   @update_sketch()
   var heavy = Map<Int, Int>()
-  for Counter { key, count } in @sketch.counts() {
+  counters = @sketch.counts()
+  for at, Counter { key, count } in counters {
+    invariant every _, spread in heavy {
+      2 <= spread <= @plan.workers and spread <= @plan.max_spread
+    }
+
+    invariant every other: Int {
+      heavy.has(other)
+        == ((any counter in counters[..at] { counter.key == other })
+          and can_spread
+          and is_heavy_by(@sketch, other, @plan, @heavy.has(other)))
+    }
+
     spread = spread_for(@plan, count, @sketch.seen, @heavy.has(key))
     if spread > 1 { heavy[key] = spread }
   }
 
-  heavy_counters = @sketch.counts().filter(counter => heavy.has(counter.key))
+  prove every key: Int {
+    heavy.has(key) == (can_spread and is_heavy_by(@sketch, key, @plan, @heavy.has(key)))
+  } by {
+    estimate_is_close(@sketch, key)
+  }
+
+  prove every key: Int { agrees_with_samples(@sketch, key, @plan, @heavy.has(key)) } by {
+    sketch_is_large_enough(@sketch, key, @plan, @heavy.has(key))
+  }
+
+  heavy_counters = counters.filter(counter => heavy.has(counter.key))
   @heaviest = heavy_counters.max_by(counter => counter.count)?.key
   @heavy = heavy
   @sketch.clear()
   @until_review = @plan.review_every
+}
+
+// Whether a key's share of the samples is over so many eighths of the threshold.
+pub spec fn is_over(sampled: [Int], key: Int, plan: Plan, eighths: Int) -> Bool {
+  sampled.count_of(key) * 8000 > eighths * (plan.heavy_per_mille * sampled.size)
+}
+
+spec fn is_heavy_by(sketch: Sketch, key: Int, plan: Plan, was_heavy: Bool) -> Bool {
+  sketch.estimate(key) * (if was_heavy { 2000 } else { 1000 }) > plan.heavy_per_mille * sketch.seen
+}
+
+spec fn agrees_with_samples(sketch: Sketch, key: Int, plan: Plan, was_heavy: Bool) -> Bool {
+  if is_heavy_by(sketch, key, plan, was_heavy) {
+    is_over(sketch.given, key, plan, if was_heavy { 4 } else { 8 })
+  } else {
+    not is_over(sketch.given, key, plan, if was_heavy { 5 } else { 9 })
+  }
+}
+
+proof fn sketch_is_large_enough(sketch: Sketch, key: Int, plan: Plan, was_heavy: Bool) {
+  require sketch.capacity * plan.heavy_per_mille >= 8000 or sketch.capacity >= sketch.seen
+
+  claim agrees_with_samples(sketch, key, plan, was_heavy)
+
+  estimate_is_close(sketch, key)
+  missed = sketch.given.count_of(key) - sketch.estimate(key)
+  if sketch.capacity >= sketch.seen {
+    prove missed == 0
+  } else {
+    prove missed * 8000 <= missed * (sketch.capacity * plan.heavy_per_mille)
+    prove missed * sketch.capacity * plan.heavy_per_mille <= sketch.seen * plan.heavy_per_mille
+  }
+
+  prove missed * 8000 <= plan.heavy_per_mille * sketch.seen
 }
 
 // Returns how many workers a key gets, if it was counted `count` times in `seen` samples.
