@@ -11,6 +11,7 @@ pub unique type Sender {
   router: Router,
   outlet: Outlet,
 }
+  claim @router.has_room()
 
 // A reading was refused, because its sender had already moved on to a later window. `position` is
 // its place in the slice that was given to `add_all`.

@@ -1,9 +1,11 @@
 // The pure half of a sender. It gathers readings into batches, and picks a worker for each batch.
-import ./batch { Batch, Spares }
+part router_proofs
+
+import ./batch { Batch, Entry, Spares, all_for, paired }
 import ./lanes { LaneMap, home_of }
-import ./plan { Plan }
-import ./reading { Reading, Time }
-import ./sifter { Sifter }
+import ./plan { Plan, ThreadCount }
+import ./reading { Reading, Time, are_within, as_entries }
+import ./sifter { Sifter, in_lane, without_key }
 import ./spotter { Spotter }
 
 // How many readings ahead a sender asks the processor for, in case they aren't in its cache.
@@ -14,14 +16,51 @@ const plain_run = 32
 
 pub data Shipment { worker: Int, batch: Batch }
 
+// An ordinary batch goes to the home of all of its keys. A heavy key's goes to one of the first
+// `max_spread` workers from its home on, whichever sender it's from.
+pub spec fn Shipment.is_allowed(self, plan: Plan) -> Bool {
+  0 <= @worker < plan.workers
+    and 1 <= @batch.size() <= plan.batch_size
+    and is_all_for(@batch, @worker, plan.workers)
+    and if @batch.heavy_key is some(key) {
+      steps(home_of(key, plan.workers), @worker, plan.workers) < plan.max_spread
+    }
+}
+
+// Whether a batch has only its heavy key, or else only keys whose home is this worker.
+pub spec fn is_all_for(batch: Batch, worker: Int, workers: ThreadCount) -> Bool {
+  every entry: Entry {
+    batch.count_of(entry) == 0
+      or if batch.heavy_key is some(key) {
+        entry.key == key
+      } else {
+        home_of(entry.key, workers) == worker
+      }
+  }
+}
+
+// How far it is from one worker to another, wrapping round.
+spec fn steps(from: Int, to: Int, workers: Int) -> Int {
+  if from <= to { to - from } else { to + workers - from }
+}
+
+// How many times a batch holds a reading, if it's of that kind: a heavy key's, or ordinary.
+pub spec fn in_batch(batch: Batch, entry: Entry, as_heavy: Bool) -> Int {
+  if (batch.heavy_key is not none) == as_heavy { batch.count_of(entry) } else { 0 }
+}
+
 // The `count` workers from `first` on, wrapping round. An ordinary lane has just one. A heavy key's
 // always start at its home, so senders that disagree about its share still pick the same workers.
 data Candidates { first: Int, count: Int }
 
+spec fn Candidates.has(self, worker: Int, workers: Int) -> Bool {
+  0 <= worker < workers and steps(@first, worker, workers) < @count
+}
+
 type Lane { candidates: Candidates, batch: Batch = Batch.new(none) }
 
 pub type Router {
-  plan: Plan,
+  pub readonly plan: Plan,
   spotter: Spotter,
   lane_map: LaneMap,
   lanes: List<Lane>,
@@ -34,8 +73,47 @@ pub type Router {
   pub spares: Spares = Spares.new(),
   ready: Deque<Shipment> = Deque(),
 }
+  claim @spotter.plan == @plan and @sent.size == @plan.workers
+  // The lanes are those of the spotter's last review.
+  claim are_laid_out(@lanes, @lane_map, @spotter.heavy, @plan)
+  claim if @top_lane is some(lane) { @plan.workers <= lane < @lanes.size }
+  claim every shipment in @ready.items() { shipment.is_allowed(@plan) }
+
+// How many times a reading is here, waiting or ready, in that kind of batch.
+pub spec fn Router.held(self, entry: Entry, as_heavy: Bool) -> Int {
+  in_lanes(@lanes, entry, as_heavy)
+    + @ready.items().sum(shipment => in_batch(shipment.batch, entry, as_heavy))
+}
+
+pub spec fn Router.is_heavy(self, key: Int) -> Bool { @spotter.heavy.has(key) }
+
+// No lane is full, which is so between calls.
+pub spec fn Router.has_room(self) -> Bool {
+  every lane in @lanes { lane.batch.size() < @plan.batch_size }
+}
+
+pub spec fn Router.is_flushed(self) -> Bool {
+  every lane in @lanes { lane.batch.size() == 0 }
+}
+
+// Whether `after` holds what `before` did, and each of these readings once more. Only those of a
+// key that was heavy are in a batch that can leave its home.
+pub spec fn has_taken(after: Router, before: Router, entries: [Entry]) -> Bool {
+  every entry: Entry {
+    every as_heavy: Bool {
+      after.held(entry, as_heavy)
+        == before.held(entry, as_heavy)
+          + if as_heavy == before.is_heavy(entry.key) { entries.count_of(entry) } else { 0 }
+    }
+  }
+}
 
 pub fn Router.new(plan: Plan, seed: Int) -> Router {
+  claim result.plan == plan and result.has_room()
+  claim every entry: Entry {
+    every as_heavy: Bool { result.held(entry, as_heavy) == 0 }
+  }
+
   Router {
     plan,
     spotter: Spotter.new(plan, seed),
@@ -50,73 +128,199 @@ pub fn Router.new(plan: Plan, seed: Int) -> Router {
 // Takes readings from the front, and returns how many. It stops before one that's outside the
 // window of that `start` and `length`, and may stop sooner, so that few batches are ever waiting.
 pub fn Router.route(edit self, readings: [Reading], start: Time, length: Int) -> Size {
+  proved require @has_room()
+
+  claim result <= readings.size and are_within(readings[..result], start, length)
+  claim has_taken(self, old self, as_entries(readings[..result])) and @has_room()
+
+  // What's heavy is decided again after each run of `review_every` readings.
+  claim result <= old @spotter.until_review
+  claim @spotter.until_review
+    == if result < old @spotter.until_review {
+      old @spotter.until_review - result
+    } else {
+      @plan.review_every
+    }
+
   before_review = readings.first_items(@spotter.until_review)
   can_sift = before_review.size >= sifter.group and @lanes.size <= sifter.max_lanes
   var taken = if can_sift { @route_block(before_review, start, length) } else { 0 }
   if taken == 0 {
     run = if can_sift { before_review.first_items(plain_run) } else { before_review }
-    (count, full_lane) = fill_lanes(edit @lanes, @lane_map, @plan.batch_size, run, start, length)
-    if full_lane is some(lane) { @dispatch(lane) }
-    taken = count
+    taken = @route_each(run, start, length)
+    prove run[..taken] == readings[..taken]
   }
 
+  prove before_review[..taken] == readings[..taken]
+  prove has_taken(self, old self, as_entries(readings[..taken]))
   @spotter.observe(taken, at => readings[at].key)
   if @spotter.until_review == 0 { @review() }
   taken
 }
 
+inline fn Router.route_each(edit self, readings: [Reading], start: Time, length: Int) -> Size {
+  proved require @has_room()
+
+  claim result <= readings.size and are_within(readings[..result], start, length)
+  claim has_taken(self, old self, as_entries(readings[..result])) and @has_room()
+
+  (count, full_lane) =
+    fill_lanes(edit @lanes, @lane_map, proof_only(@spotter.heavy), @plan, readings, start, length)
+  prove as_entries(readings[..count]) == as_entries(readings)[..count]
+  prove has_taken(self, old self, as_entries(readings[..count]))
+  if full_lane is some(lane) { @dispatch(lane) }
+  count
+}
+
 // Does what `fill_lanes` would, for as many readings as the sifter takes. A heavy key's worker is
 // chosen by the loads as its batch fills, so a block has to end there, or before.
 fn Router.route_block(edit self, readings: [Reading], start: Time, length: Int) -> Size {
-  workers = @plan.workers
-  var top_key: Int? = none, top_room = Int.max_value(), room = Int.max_value()
-  for lane in workers..@lanes.size {
-    if lane == @top_lane {
-      (top_key, top_room) = (@lanes[lane].batch.heavy_key, @room_in(lane))
-    } else {
-      room = min(room, @room_in(lane))
+  proved require @has_room() and @lanes.size <= sifter.max_lanes
+
+  claim result <= readings.size and are_within(readings[..result], start, length)
+  claim has_taken(self, old self, as_entries(readings[..result])) and @has_room()
+
+  var top_room = Int.max_value(), room = Int.max_value()
+  for lane in @plan.workers..@lanes.size {
+    invariant room >= 0 and top_room >= 0 and every other in @plan.workers..lane {
+      (if other == @top_lane { top_room } else { room })
+        <= @plan.batch_size - @lanes[other].batch.size()
     }
+
+    if lane == @top_lane { top_room = @room_in(lane) } else { room = min(room, @room_in(lane)) }
   }
 
-  taken = @sifter.sift(readings, start, length, top_key, top_room, room)
+  taken = @sifter.sift(readings, start, length, @top_key(), top_room, room)
   if taken == 0 { return 0 }
 
-  @sifter.find_homes(workers)
-  for lane in workers..@lanes.size {
+  @find_lanes()
+  @deal(proof_only(as_entries(readings[..taken])))
+  @dispatch_full()
+  taken
+}
+
+inline fn Router.top_key(self) -> Int? { @lanes[try @top_lane].batch.heavy_key }
+
+// Has the sifter give each of its other readings the lane that `lane_map` would.
+fn Router.find_lanes(edit self) {
+  proved require @lanes.size <= sifter.max_lanes
+  proved require every entry in @sifter.others() { entry.key != @top_key() }
+
+  claim has_lanes(@sifter, @lane_map) and is_same_block(@sifter, old @sifter)
+
+  @sifter.find_homes(@plan.workers)
+  for lane in @plan.workers..@lanes.size {
+    invariant @sifter.is_padded() and is_same_block(@sifter, old @sifter)
+    invariant every at, entry in @sifter.others() {
+      @sifter.lanes_given()[at]
+        == if @lane_map.lane_for(entry.key) < lane {
+          @lane_map.lane_for(entry.key)
+        } else {
+          home_of(entry.key, @plan.workers)
+        }
+    }
+
     if lane != @top_lane and @lanes[lane].batch.heavy_key is some(key) {
       @sifter.divert(key, u8(lane))
     }
   }
+}
+
+// Moves the sifter's readings, which are `block`, to their lanes.
+fn Router.deal(edit self, block: ProofOnly<List<Entry>>) {
+  proved require @has_room() and @lanes.size <= sifter.max_lanes
+  proved require has_lanes(@sifter, @lane_map) and is_split(@sifter, block, @top_key())
+  proved require every lane in @plan.workers..@lanes.size { @has_room_for_block(lane) }
+
+  claim has_taken(self, old self, block)
+  claim every lane in 0..@plan.workers { @lanes[lane].batch.size() < @plan.batch_size }
 
   for lane in 0..@lanes.size {
-    if lane == @top_lane {
-      @lanes[lane].batch.extend_heavy(@sifter.top_values())
-    } else {
-      @deal_to(lane)
-    }
-  }
+    invariant @lanes.size == old @lanes.size
+    invariant has_lanes(@sifter, @lane_map) and is_same_block(@sifter, old @sifter)
+    invariant every later in lane..@lanes.size { @lanes[later] == (old @lanes)[later] }
+    invariant every done in 0..@plan.workers { @lanes[done].batch.size() < @plan.batch_size }
+    invariant has_dealt(self, old self, block, 0, lane)
 
-  for lane in workers..@lanes.size {
-    if @room_in(lane) == 0 { @dispatch(lane) }
+    spec before = self
+    if lane == @top_lane { @deal_top(lane, block) } else { @deal_to(lane) }
+    prove has_dealt(self, before, block, lane, lane + 1)
   }
+}
 
-  taken
+inline fn Router.deal_top(edit self, lane: Int, block: ProofOnly<List<Entry>>) {
+  proved require lane == @top_lane and @has_room_for_block(lane)
+  proved require is_split(@sifter, block, @top_key())
+
+  claim has_dealt(self, old self, block, lane, lane + 1) and keeps_others(@lanes, old @lanes, lane)
+
+  @lanes[lane].batch.extend_heavy(@sifter.top_values())
 }
 
 fn Router.deal_to(edit self, lane: Int) {
+  proved require 0 <= lane < @lanes.size <= sifter.max_lanes and lane != @top_lane
+  proved require has_lanes(@sifter, @lane_map) and @lanes[lane].batch.size() < @plan.batch_size
+  proved require lane < @plan.workers or @has_room_for_block(lane)
+
+  claim has_dealt(self, old self, (old @sifter).others(), lane, lane + 1)
+  claim has_lanes(@sifter, @lane_map) and is_same_block(@sifter, old @sifter)
+  claim keeps_others(@lanes, old @lanes, lane)
+  claim lane >= @plan.workers or @lanes[lane].batch.size() < @plan.batch_size
+
   @sifter.pick(u8(lane))
-  count = @sifter.picked_values().size
+  proof picks_own_lane(@sifter.others(), @sifter.lanes_given(), lane, @lane_map)
   if lane >= @plan.workers {
+    spec key = @lanes[lane].batch.heavy_key else 0
+    prove every entry in @sifter.picked() {
+      @sifter.picked().count_of(entry) > 0 and entry.key == key
+    }
+
+    prove all_for(key, @sifter.picked_values()) == @sifter.picked()
     @lanes[lane].batch.extend_heavy(@sifter.picked_values())
-    return
+  } else {
+    @deal_home(lane)
+  }
+}
+
+// Moves the picked readings to an ordinary lane, which may fill any number of batches.
+inline fn Router.deal_home(edit self, lane: Int) {
+  proved require 0 <= lane < @plan.workers and @lanes[lane].batch.size() < @plan.batch_size
+  proved require every entry: Entry {
+    @sifter.picked().count_of(entry) == 0 or home_of(entry.key, @plan.workers) == lane
   }
 
+  claim has_ordinary(self, old self, @sifter.picked())
+  claim keeps_others(@lanes, old @lanes, lane) and @lanes[lane].batch.size() < @plan.batch_size
+
+  count = @sifter.picked_values().size
   var from = 0
   while from < count {
+    invariant 0 <= from <= count and has_ordinary(self, old self, @sifter.picked()[..from])
+    invariant keeps_others(@lanes, old @lanes, lane)
+      and @lanes[lane].batch.size() < @plan.batch_size
+
     to = from + min(count - from, @room_in(lane))
+    spec part = paired(@sifter.picked_keys()[from..to], @sifter.picked_values()[from..to])
+    prove part == @sifter.picked()[from..to]
+    prove @sifter.picked()[..to] == @sifter.picked()[..from] + part
+    prove every entry: Entry { part.count_of(entry) <= @sifter.picked().count_of(entry) }
     @lanes[lane].batch.extend(@sifter.picked_keys()[from..to], @sifter.picked_values()[from..to])
+    prove has_ordinary(self, old self, @sifter.picked()[..to])
     if @room_in(lane) == 0 { @dispatch(lane) }
     from = to
+  }
+}
+
+fn Router.dispatch_full(edit self) {
+  proved require every lane in 0..@plan.workers { @lanes[lane].batch.size() < @plan.batch_size }
+
+  claim holds_the_same(self, old self) and @has_room()
+
+  for lane in @plan.workers..@lanes.size {
+    invariant @lanes.size == old @lanes.size and holds_the_same(self, old self)
+    invariant every done in 0..lane { @lanes[done].batch.size() < @plan.batch_size }
+
+    if @room_in(lane) == 0 { @dispatch(lane) }
   }
 }
 
@@ -124,10 +328,35 @@ fn Router.room_in(self, lane: Int) -> Int { @plan.batch_size - @lanes[lane].batc
 
 // Makes batches of all the readings that are still waiting.
 pub fn Router.flush(edit self) {
-  for lane in 0..@lanes.size { @dispatch(lane) }
+  claim holds_the_same(self, old self) and @is_flushed()
+
+  for lane in 0..@lanes.size {
+    invariant @lanes.size == old @lanes.size and holds_the_same(self, old self)
+    invariant every done in 0..lane { @lanes[done].batch.size() == 0 }
+
+    @dispatch(lane)
+  }
 }
 
-pub fn Router.next_shipment(edit self) -> Shipment? { @ready.pop_front() }
+pub fn Router.next_shipment(edit self) -> Shipment? {
+  claim @has_room() == (old self).has_room() and @is_flushed() == (old self).is_flushed()
+  claim if result is some(shipment) { shipment.is_allowed(@plan) }
+  claim every entry: Entry {
+    every as_heavy: Bool {
+      (old self).held(entry, as_heavy)
+        == @held(entry, as_heavy)
+          + if result is some(shipment) { in_batch(shipment.batch, entry, as_heavy) } else { 0 }
+    }
+  }
+
+  claim if result is none and @is_flushed() {
+    every entry: Entry {
+      every as_heavy: Bool { @held(entry, as_heavy) == 0 }
+    }
+  }
+
+  @ready.pop_front()
+}
 
 pub fn Router.heavy_keys(self) -> List<Int> { @spotter.heavy.keys().sorted() }
 
@@ -135,35 +364,82 @@ pub fn Router.heavy_keys(self) -> List<Int> { @spotter.heavy.keys().sorted() }
 fn fill_lanes(
   edit lanes: [Lane],
   lane_map: LaneMap,
-  batch_size: Int,
+  heavy: ProofOnly<Map<Int, Int>>,
+  plan: Plan,
   readings: [Reading],
   start: Time,
   length: Int,
 ) -> (Size, Int?) {
+  proved require are_laid_out(lanes, lane_map, heavy, plan)
+  proved require every lane in lanes { lane.batch.size() < plan.batch_size }
+
+  claim result.0 <= readings.size and are_within(readings[..result.0], start, length)
+  claim are_laid_out(lanes, lane_map, heavy, plan)
+  claim have_taken(lanes, old lanes, heavy, as_entries(readings)[..result.0])
+  claim every at, lane in lanes { at == result.1 or lane.batch.size() < plan.batch_size }
+
+  batch_size = plan.batch_size
   for at, Reading { time, key, value } in readings {
+    invariant are_within(readings[..at], start, length)
+    invariant are_laid_out(lanes, lane_map, heavy, plan)
+    invariant have_taken(lanes, old lanes, heavy, as_entries(readings)[..at])
+    invariant every lane in lanes { lane.batch.size() < batch_size }
+
     readings.prefetch(at + prefetch_distance)
     if not 0 <= time - start < length { return (at, none) }
     lane = lane_map.lane_of(key)
-    edit batch = lanes[lane].batch
-    batch.push(key, value)
-    if batch.size() == batch_size { return (at + 1, lane) }
+    lanes[lane].batch.push(key, value)
+    prove as_entries(readings)[..at + 1] == as_entries(readings)[..at] + [Entry { key, value }]
+    prove are_laid_out(lanes, lane_map, heavy, plan)
+    prove have_taken(lanes, old lanes, heavy, as_entries(readings)[..at + 1])
+    if lanes[lane].batch.size() == batch_size { return (at + 1, lane) }
   }
 
   (readings.size, none)
 }
 
 fn Router.dispatch(edit self, lane: Int) {
+  require 0 <= lane < @lanes.size
+
+  spec before = (old @lanes)[lane]
+
+  claim holds_the_same(self, old self) and keeps_others(@lanes, old @lanes, lane)
+  claim @lanes[lane].batch.size() == 0
+
+  // The batch goes to the least loaded of its candidates, and adds to that one's load alone.
+  claim if before.batch.size() > 0 {
+    @ready.items().last() is some(shipment)
+      and @ready.items() == (old @ready).items() + [shipment]
+      and shipment.batch == before.batch
+      and before.candidates.has(shipment.worker, @plan.workers)
+      and every worker in 0..@plan.workers {
+        @sent[worker]
+            == (old @sent)[worker]
+              + (if worker == shipment.worker { before.batch.size() } else { 0 })
+          and if before.candidates.has(worker, @plan.workers) {
+            (old self).load(shipment.worker) <= (old self).load(worker)
+          }
+      }
+  }
+
   if @lanes[lane].batch.size() == 0 { return }
   candidates = @lanes[lane].candidates
   worker = if candidates.count == 1 { candidates.first } else { least_loaded(candidates, @loads()) }
   successor = @spares.successor(@lanes[lane].batch)
   batch = replace(edit @lanes[lane].batch, successor)
+  prove Shipment { worker, batch }.is_allowed(@plan)
   @sent[worker] += batch.size()
   @ready.push_back(Shipment { worker, batch })
 }
 
 // The readings that wait in a worker's own lane count too, since they can't go anywhere else.
+spec fn Router.load(self, worker: Int) -> Int {
+  (@sent.get(worker) else 0) + (@lanes.get(worker)?.batch.size() else 0)
+}
+
 fn Router.loads(self) -> List<Int> {
+  claim result.size == @plan.workers and every worker, load in result { load == @load(worker) }
+
   List.filled_by(@plan.workers, worker => @sent[worker] + @lanes[worker].batch.size())
 }
 
@@ -174,6 +450,16 @@ fn least_loaded(candidates: Candidates, loads: [Int]) -> Int {
   claim any step in 0..candidates.count { result == (candidates.first + step) % loads.size }
   claim every step in 0..candidates.count {
     loads[result] <= loads[(candidates.first + step) % loads.size]
+  }
+
+  claim if candidates.count <= loads.size {
+    candidates.has(result, loads.size) and every worker, load in loads {
+      if candidates.has(worker, loads.size) { loads[result] <= load }
+    }
+  }
+
+  prove every worker in 0..loads.size {
+    worker == (candidates.first + steps(candidates.first, worker, loads.size)) % loads.size
   }
 
   var best = candidates.first
@@ -187,19 +473,43 @@ fn least_loaded(candidates: Candidates, loads: [Int]) -> Int {
 
 // Empties the heavy keys' lanes, and makes new ones for the keys that are heavy now.
 fn Router.review(edit self) {
+  proved require @has_room()
+
+  claim holds_the_same(self, old self) and @has_room()
+  claim @spotter.until_review == @plan.review_every
+
   workers = @plan.workers
-  for lane in workers..@lanes.size { @dispatch(lane) }
+  for lane in workers..@lanes.size {
+    invariant @lanes.size == old @lanes.size and holds_the_same(self, old self) and @has_room()
+    invariant every done in workers..lane { @lanes[done].batch.size() == 0 }
+
+    @dispatch(lane)
+  }
+
+  spec emptied = self
+  proof empty_lanes_hold_nothing(@lanes, workers)
   @lanes.truncate(workers)
 
   @spotter.review()
-  for key, count in @spotter.heavy {
-    @lanes.push(Lane {
-      candidates: Candidates { first: home_of(key, workers), count },
-      batch: Batch.new(key),
-    })
+  keys = @spotter.heavy.keys()
+  @lanes.append(keys.map(key => Lane {
+    candidates: Candidates { first: home_of(key, workers), count: @spotter.heavy[key] },
+    batch: Batch.new(key),
+  }))
+
+  proof empty_lanes_hold_nothing(@lanes, workers)
+  prove @lanes[..workers] == emptied.lanes[..workers]
+  prove every entry: Entry {
+    every as_heavy: Bool {
+      in_lanes(@lanes, entry, as_heavy) == in_lanes(emptied.lanes, entry, as_heavy)
+    }
   }
 
-  @lane_map = LaneMap.new(workers, @spotter.heavy.keys())
+  @lane_map = LaneMap.new(workers, keys)
+  prove every at, key in keys { @lane_map.lane_for(key) == workers + at }
+  prove every key: Int { keys.has(key) == @spotter.heavy.has(key) }
+  prove are_laid_out(@lanes, @lane_map, @spotter.heavy, @plan)
   @top_lane = @spotter.heaviest.map(key => @lane_map.lane_of(key))
   for edit sent in @sent { sent /= 2 }
+  prove holds_the_same(self, emptied)
 }
