@@ -7,12 +7,12 @@ part mail, roles, sender
 
 import sorted { SortedMap }
 import tasks
-import ./stage/batch { Batch, Spares }
+import ./stage/batch { Batch, Entry, Spares }
 import ./stage/inbox { Delivery, Inbox, Parcel, last_window, no_window }
 import ./stage/ledger { Ledger, Report }
 import ./stage/partial { Partial }
 import ./stage/plan as plans { first_merger, first_worker, publisher }
-import ./stage/reading
+import ./stage/reading { as_entries }
 import ./stage/router { Router }
 import ./stage/totals
 

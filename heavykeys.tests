@@ -29,3 +29,14 @@ test "a window finds each key's row, and none for the keys around them" {
   window = Window { start: 0, rows, loads: [2], duplicated_rows: 0 }
   expect [1, 2, 3, 4, 5].map(key => window.row(key)) == [none, rows[0], none, rows[1], none]
 }
+
+test "an outlet that has met a shut mailbox closes no window in the others" {
+  plan = Plan { window_length: 1, senders: 1, workers: 2 }
+  with Mailboxes = mailboxes(plan) {
+    var outlet = Outlet.new(0, 1, 2)
+    expect Mailboxes.shut(2)
+    expect outlet.send(1, 0, :readings(Batch.new(none))) fails Stopped {}
+    expect outlet.mark(0) fails Stopped {}
+    expect Mailboxes.collect(1) is none
+  }
+}

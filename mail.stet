@@ -117,8 +117,13 @@ type Outlet {
   targets: List<Address>,
   marked_through: Int = no_window,
   // Once a call has failed, every later one does, in case `feed` catches that and carries on.
+  // It's set during each step that can fail, and cleared if that succeeds.
   is_broken: Bool = false,
+  // All that the targets' mailboxes have accepted from here.
+  sent: ProofOnly<List<Sent>> = proof_only([]),
 }
+
+spec data Sent { target: Int, window: Int, contents: Contents }
 
 fn Outlet.new(source: Size, first_target: Int, target_count: Size) -> Outlet {
   Outlet {
@@ -129,30 +134,46 @@ fn Outlet.new(source: Size, first_target: Int, target_count: Size) -> Outlet {
 
 // Windows have to be sent in order.
 fn Outlet.send(edit self, target: Int, window: Int, take contents: Contents) fails Stopped {
+  claim @is_broken == fails and if old @is_broken { fails and Mailboxes.offer never called }
+  claim identical(
+    @sent,
+    if succeeds {
+      old @sent + [Sent { target, window, contents: old contents }]
+    } else {
+      old @sent
+    },
+  )
+
   // Every target has to hear this before a wait, or two sources could each wait for the other.
   @mark(window - 1)
 
   address = @targets[target]
+  spec entry = Sent { target, window, contents }
   var unsent: Parcel<Contents>? = Parcel { source: @source, window, contents }
+  @is_broken = true
   outcome = address.has_room.wait_for_item(() => {
     if unsent.take() is some(parcel) { unsent = Mailboxes.offer(address.thread, parcel) }
     if unsent is none { true } else { none }
   })
 
-  if outcome is not :ok(_) {
-    @is_broken = true
-    fail Stopped {}
-  }
+  if outcome is not :ok(_) { fail Stopped {} }
+  @is_broken = false
+  @sent = proof_only(@sent + [entry])
 }
 
 // Tells every target that nothing more will come from here for the windows up to `through`.
 fn Outlet.mark(edit self, through: Int) fails Stopped {
+  claim @is_broken == fails and if old @is_broken { fails and Mailboxes.mark never called }
+  claim before Mailboxes.mark(_, source, marker) { source == old @source and marker == through }
+
   // A marker vouches that its windows are complete. A canceled `feed` may have returned early.
   if tasks.is_canceled() { @is_broken = true }
   if @is_broken { fail Stopped {} }
   if through <= @marked_through { return }
   @marked_through = through
+  @is_broken = true
   for address in @targets { Mailboxes.mark(address.thread, @source, through) }
+  @is_broken = false
 }
 
 // Passes each of a thread's deliveries to `handle`, until the last window has closed.

@@ -11,7 +11,70 @@ pub unique type Sender {
   router: Router,
   outlet: Outlet,
 }
-  claim @router.has_room()
+  claim @router.has_room() and @window >= 0
+  claim every sent in @outlet.sent { is_allowed(sent, @router.plan) }
+
+spec fn is_allowed(sent: Sent, plan: Plan) -> Bool {
+  sent.contents is :readings(batch) and router.is_allowed(batch, sent.target, plan)
+}
+
+// How many times a reading has been sent for a window, or is waiting to be.
+spec fn Sender.taken(self, window: Int, entry: Entry) -> Int {
+  waiting = @router.held(entry, false) + @router.held(entry, true)
+  @outlet.sent.sum(sent => in_parcel(sent, window, entry))
+    + if window == @window { waiting } else { 0 }
+}
+
+spec fn in_parcel(sent: Sent, window: Int, entry: Entry) -> Int {
+  if sent.window == window and sent.contents is :readings(batch) {
+    batch.count_of(entry)
+  } else {
+    0
+  }
+}
+
+// Whether `after` has taken what `before` had, and each of these readings once, for its own window.
+spec fn has_taken(after: Sender, before: Sender, readings: [Reading]) -> Bool {
+  every window: Int {
+    every entry: Entry {
+      after.taken(window, entry)
+        == before.taken(window, entry)
+          + count_in_window(readings, before.window_length, window, entry)
+    }
+  }
+}
+
+spec fn count_in_window(readings: [Reading], length: Positive, window: Int, entry: Entry) -> Int {
+  readings.count(
+    reading => reading.time / length == window
+      and reading.key == entry.key
+      and reading.value == entry.value
+  )
+}
+
+spec fn Sender.has_sent_all(self) -> Bool {
+  every entry: Entry {
+    every as_heavy: Bool { @router.held(entry, as_heavy) == 0 }
+  }
+}
+
+proof fn all_in_one_window(readings: [Reading], length: Positive, window: Int) {
+  require reading.are_within(readings, window * length, length)
+
+  claim every other: Int {
+    every entry: Entry {
+      count_in_window(readings, length, other, entry)
+        == if other == window { as_entries(readings).count_of(entry) } else { 0 }
+    }
+  }
+
+  if readings.last() is some(last) {
+    all_in_one_window(readings[..readings.size - 1], length, window)
+    prove last.time / length == window
+    prove as_entries(readings)
+      == as_entries(readings[..readings.size - 1]) + [Entry { key: last.key, value: last.value }]
+  }
+}
 
 // A reading was refused, because its sender had already moved on to a later window. `position` is
 // its place in the slice that was given to `add_all`.
@@ -31,12 +94,32 @@ pub fn Sender.add(edit self, reading: Reading) fails Late | Stopped uses Mailbox
 // Counts the readings in order, and waits whenever the workers can't keep up. If one is late, those
 // before it have been counted and the rest haven't, and the sender can still be used.
 pub fn Sender.add_all(edit self, readings: [Reading]) fails Late | Stopped uses Mailboxes, tasks {
+  claim if succeeds { has_taken(self, old self, readings) }
+  claim if fails Late(late) {
+    late.position < readings.size
+      and has_taken(self, old self, readings[..late.position])
+      and late.time == readings[late.position].time
+      and late.time / @window_length < @window
+  }
+
+  claim @outlet.is_broken == (old @outlet.is_broken or fails Stopped)
+
   var position = 0
   while position < readings.size {
+    invariant 0 <= position <= readings.size and has_taken(self, old self, readings[..position])
+    invariant @outlet.is_broken == old @outlet.is_broken
+
     time = readings[position].time
     if time < @window_start() { fail Late { time, position } }
     @advance_to(time)
-    position += @router.route(readings[position..], @window_start(), @window_length)
+    spec before = self
+    count = @router.route(readings[position..], @window_start(), @window_length)
+    spec routed = readings[position..][..count]
+    proof all_in_one_window(routed, @window_length, @window)
+    prove has_taken(self, before, routed)
+    prove readings[..position + count] == readings[..position] + routed
+    position += count
+    prove has_taken(self, old self, readings[..position])
     @send_batches()
   }
 }
@@ -44,6 +127,12 @@ pub fn Sender.add_all(edit self, readings: [Reading]) fails Late | Stopped uses 
 // Closes this sender's windows before the one that `time` is in, if they're still open. A window
 // waits for every sender, so one that has no readings for a while has to call this as time passes.
 pub fn Sender.advance_to(edit self, time: Time) fails Stopped uses Mailboxes, tasks {
+  claim if succeeds {
+    has_taken(self, old self, []) and @window == max(old @window, time / @window_length)
+  }
+
+  claim @outlet.is_broken == (old @outlet.is_broken or fails)
+
   if time - @window_start() < @window_length { return }
   window = time / @window_length
   @close_through(window - 1)
@@ -56,13 +145,26 @@ pub fn Sender.heavy_keys(self) -> List<Int> { @router.heavy_keys() }
 fn Sender.window_start(self) -> Time { @window * @window_length }
 
 fn Sender.close_through(edit self, window: Int) {
+  claim if succeeds { has_taken(self, old self, []) and @has_sent_all() }
+  claim @outlet.is_broken == (old @outlet.is_broken or fails)
+
   @router.flush()
   @send_batches()
   @outlet.mark(window)
 }
 
 fn Sender.send_batches(edit self) {
+  claim if succeeds {
+    has_taken(self, old self, []) and if (old @router).is_flushed() { @has_sent_all() }
+  }
+
+  claim @outlet.is_broken == (old @outlet.is_broken or fails)
+
   while take @router.next_shipment() is some(shipment) {
+    invariant has_taken(self, old self, []) and @outlet.is_broken == old @outlet.is_broken
+    invariant @router.has_room() and @router.is_flushed() == (old @router).is_flushed()
+    invariant every sent in @outlet.sent { is_allowed(sent, @router.plan) }
+
     heavy_key = shipment.batch.heavy_key
     @outlet.send(shipment.worker, @window, :readings(take shipment.batch))
 

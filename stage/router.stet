@@ -18,12 +18,12 @@ pub data Shipment { worker: Int, batch: Batch }
 
 // An ordinary batch goes to the home of all of its keys. A heavy key's goes to one of the first
 // `max_spread` workers from its home on, whichever sender it's from.
-pub spec fn Shipment.is_allowed(self, plan: Plan) -> Bool {
-  0 <= @worker < plan.workers
-    and 1 <= @batch.size() <= plan.batch_size
-    and is_all_for(@batch, @worker, plan.workers)
-    and if @batch.heavy_key is some(key) {
-      steps(home_of(key, plan.workers), @worker, plan.workers) < plan.max_spread
+pub spec fn is_allowed(batch: Batch, worker: Int, plan: Plan) -> Bool {
+  0 <= worker < plan.workers
+    and 1 <= batch.size() <= plan.batch_size
+    and is_all_for(batch, worker, plan.workers)
+    and if batch.heavy_key is some(key) {
+      steps(home_of(key, plan.workers), worker, plan.workers) < plan.max_spread
     }
 }
 
@@ -36,6 +36,18 @@ pub spec fn is_all_for(batch: Batch, worker: Int, workers: ThreadCount) -> Bool 
       } else {
         home_of(entry.key, workers) == worker
       }
+  }
+}
+
+// A ledger packs only keys that were in a batch's `keys`, so no two workers pack the same one.
+pub proof fn only_home_packs(batch: Batch, worker: Int, plan: Plan) {
+  require is_allowed(batch, worker, plan)
+
+  claim every key in batch.keys { home_of(key, plan.workers) == worker }
+
+  prove every at, key in batch.keys { home_of(key, plan.workers) == worker } by {
+    prove batch.entries()[at] == Entry { key, value: batch.values[at] }
+    prove batch.count_of(Entry { key, value: batch.values[at] }) > 0
   }
 }
 
@@ -77,7 +89,7 @@ pub type Router {
   // The lanes are those of the spotter's last review.
   claim are_laid_out(@lanes, @lane_map, @spotter.heavy, @plan)
   claim if @top_lane is some(lane) { @plan.workers <= lane < @lanes.size }
-  claim every shipment in @ready.items() { shipment.is_allowed(@plan) }
+  claim every shipment in @ready.items() { is_allowed(shipment.batch, shipment.worker, @plan) }
 
 // How many times a reading is here, waiting or ready, in that kind of batch.
 pub spec fn Router.held(self, entry: Entry, as_heavy: Bool) -> Int {
@@ -340,7 +352,7 @@ pub fn Router.flush(edit self) {
 
 pub fn Router.next_shipment(edit self) -> Shipment? {
   claim @has_room() == (old self).has_room() and @is_flushed() == (old self).is_flushed()
-  claim if result is some(shipment) { shipment.is_allowed(@plan) }
+  claim if result is some(shipment) { is_allowed(shipment.batch, shipment.worker, @plan) }
   claim every entry: Entry {
     every as_heavy: Bool {
       (old self).held(entry, as_heavy)
@@ -427,7 +439,7 @@ fn Router.dispatch(edit self, lane: Int) {
   worker = if candidates.count == 1 { candidates.first } else { least_loaded(candidates, @loads()) }
   successor = @spares.successor(@lanes[lane].batch)
   batch = replace(edit @lanes[lane].batch, successor)
-  prove Shipment { worker, batch }.is_allowed(@plan)
+  prove is_allowed(batch, worker, @plan)
   @sent[worker] += batch.size()
   @ready.push_back(Shipment { worker, batch })
 }
