@@ -8,13 +8,14 @@ part mail, roles, sender
 import sorted { SortedMap }
 import tasks
 import ./stage/batch { Batch, Entry, Spares }
+import ./stage/exact { Totals, total }
 import ./stage/inbox { Delivery, Inbox, Parcel, last_window, no_window }
 import ./stage/ledger { Ledger, Report }
-import ./stage/partial { Partial }
+import ./stage/partial { Partial, in_partials }
 import ./stage/plan as plans { first_merger, first_worker, publisher }
 import ./stage/reading { as_entries }
 import ./stage/router { Router }
-import ./stage/totals
+import ./stage/totals { in_rows, is_in_order }
 
 pub type Plan = plans.Plan
 pub type PerMille = plans.PerMille
@@ -38,6 +39,11 @@ pub data Window {
 
 // Returns a key's totals, or none if it had no readings in this window.
 pub fn Window.row(self, key: Int) -> Row? {
+  claim if result is some(row) { row.key == key and @rows.has(row) }
+  claim if result is none and is_in_order(@rows) {
+    every row in @rows { row.key != key }
+  }
+
   found = try @rows.get(@rows.partition_point(row => row.key < key))
   if found.key == key { found } else { none }
 }

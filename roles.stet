@@ -72,9 +72,16 @@ data Merged { start: Time, loads: List<Int>, worker_rows: Int, totals: Partial }
 
 // `reports` has a place for each worker.
 fn merge(start: Time, take reports: List<Report?>) -> Merged {
+  claim result.start == start
+  claim every key: Int { result.totals.totals(key) == in_reports(old reports, key) }
+
   loads = reports.map(report => report?.load else 0)
   var partials = List<Partial>()
-  for report in take reports {
+  for at, report in take reports {
+    invariant every key: Int {
+      in_partials(partials, key) == in_reports((old reports)[..at], key)
+    }
+
     if take report is some(sent) { partials.push(take sent.totals) }
   }
 
@@ -82,7 +89,14 @@ fn merge(start: Time, take reports: List<Report?>) -> Merged {
   Merged { start, loads, worker_rows, totals: partial.merge_all(partials) }
 }
 
+spec fn in_reports(reports: [Report?], key: Int) -> Totals? {
+  total(reports, report => if report is some(sent) { sent.totals.totals(key) } else { none })
+}
+
 fn Merged.into_window(take self) -> Window {
+  claim result.start == old @start and is_in_order(result.rows)
+  claim every key: Int { in_rows(result.rows, key) == (old @totals).totals(key) }
+
   rows = (take @totals).into_rows()
   Window { start: @start, loads: take @loads, duplicated_rows: @worker_rows - rows.size, rows }
 }
