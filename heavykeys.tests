@@ -40,3 +40,54 @@ test "an outlet that has met a shut mailbox closes no window in the others" {
     expect Mailboxes.collect(1) is none
   }
 }
+
+// Takes spare batches until there are none, and returns how many there were of both kinds.
+fn count_spares(take_one: fn(Int?) -> Batch?) -> Int {
+  var count = 0
+  for heavy_key in [none, some(0)] {
+    while take_one(heavy_key) is not none { count += 1 }
+  }
+
+  count
+}
+
+test "spare batches don't pile up, with a worker or with a sender" {
+  plan = Plan {
+    window_length: 100,
+    senders: 2,
+    workers: 2,
+    heavy_per_mille: 200,
+    review_every: 50,
+    batch_size: 2,
+    queue_size: 2,
+  }
+
+  // Each sender makes about 300 batches, and half of them are a heavy key's.
+  readings = List.filled_by(600, time => Reading { time, key: time % 2 * time, value: 1 })
+  with Mailboxes = mailboxes(plan) {
+    simulate(
+      only: [],
+      () => cores.each(
+        plan.threads(),
+        thread => run_thread(
+          thread,
+          (edit sender) => {
+            for reading in readings { sender.add(reading) }
+            expect sender.heavy_keys() == [0]
+
+            // It has no more than it has sent at once, which is a batch from each lane.
+            expect count_spares(key => sender.router.spares.take_for(key)) <= plan.workers + 1
+          },
+          _ => {},
+        ),
+      ),
+    )
+
+    // A worker has no more of each kind than it has had at once: those in its queue, those that
+    // it's counting, and one that each sender is about to trade for.
+    for worker in first_worker(plan)..first_merger(plan) {
+      spares = count_spares(key => Mailboxes.take_spare(worker, key))
+      expect 1 <= spares <= 2 * (2 * plan.queue_size + plan.senders)
+    }
+  }
+}

@@ -160,7 +160,11 @@ fn Sender.send_batches(edit self) {
 
   claim @outlet.is_broken == (old @outlet.is_broken or fails)
 
+  // A worker keeps each batch that it has counted, so a sender has to ask for one back for each.
+  claim if succeeds { Mailboxes.take_spare.calls.size == Outlet.send.calls.size }
+
   while take @router.next_shipment() is some(shipment) {
+    invariant Mailboxes.take_spare.calls.size == Outlet.send.calls.size
     invariant has_taken(self, old self, []) and @outlet.is_broken == old @outlet.is_broken
     invariant @router.has_room() and @router.is_flushed() == (old @router).is_flushed()
     invariant every sent in @outlet.sent { is_allowed(sent, @router.plan) }
