@@ -77,11 +77,7 @@ fn merge(start: Time, take reports: List<Report?>) -> Merged {
 
   loads = reports.map(report => report?.load else 0)
   var partials = List<Partial>()
-  for at, report in take reports {
-    invariant every key: Int {
-      in_partials(partials, key) == in_reports((old reports)[..at], key)
-    }
-
+  for report in take reports {
     if take report is some(sent) { partials.push(take sent.totals) }
   }
 

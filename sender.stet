@@ -70,9 +70,6 @@ proof fn all_in_one_window(readings: [Reading], length: Positive, window: Int) {
 
   if readings.last() is some(last) {
     all_in_one_window(readings[..readings.size - 1], length, window)
-    prove last.time / length == window
-    prove as_entries(readings)
-      == as_entries(readings[..readings.size - 1]) + [Entry { key: last.key, value: last.value }]
   }
 }
 
@@ -106,8 +103,8 @@ pub fn Sender.add_all(edit self, readings: [Reading]) fails Late | Stopped uses 
 
   var position = 0
   while position < readings.size {
+    // Each pass takes readings of just one window, after moving on to it.
     invariant 0 <= position <= readings.size and has_taken(self, old self, readings[..position])
-    invariant @outlet.is_broken == old @outlet.is_broken
 
     time = readings[position].time
     if time < @window_start() { fail Late { time, position } }
@@ -119,7 +116,6 @@ pub fn Sender.add_all(edit self, readings: [Reading]) fails Late | Stopped uses 
     prove has_taken(self, before, routed)
     prove readings[..position + count] == readings[..position] + routed
     position += count
-    prove has_taken(self, old self, readings[..position])
     @send_batches()
   }
 }
@@ -164,8 +160,6 @@ fn Sender.send_batches(edit self) {
   claim if succeeds { Mailboxes.take_spare.calls.size == Outlet.send.calls.size }
 
   while take @router.next_shipment() is some(shipment) {
-    invariant Mailboxes.take_spare.calls.size == Outlet.send.calls.size
-    invariant has_taken(self, old self, []) and @outlet.is_broken == old @outlet.is_broken
     invariant @router.has_room() and @router.is_flushed() == (old @router).is_flushed()
     invariant every sent in @outlet.sent { is_allowed(sent, @router.plan) }
 

@@ -90,7 +90,6 @@ pub inline fn Batch.extend_heavy(edit self, values: [u16]) {
   }
 
   @values.extend(values)
-  prove @narrow() == (old self).narrow() + added
 }
 
 // Batches that have been counted, and can be filled again. That takes far less memory than freeing

@@ -153,12 +153,7 @@ pub fn Directory.sort(edit self) {
 
   var newcomers = @in_use.split_off(@sorted)
   newcomers.sort_by_int(place => @keys[place])
-  proof permutation_distinct(newcomers, (old @in_use)[@sorted..], place => place)
-  prove every place in newcomers { (old @in_use)[@sorted..].has(place) }
-  prove is_in_order(@keys, newcomers)
   merge_into(edit @in_use, newcomers, @keys)
-  prove every place in old @in_use { @in_use.has(place) }
-  prove every place in @in_use { (old @in_use).has(place) }
   @sorted = @in_use.size
 }
 
@@ -231,7 +226,6 @@ pub fn Directory.rebuild(edit self) -> List<Place> {
   claim every rank, place in @places_in_use() { (old self).find(@keys()[place]) == result[rank] }
 
   @sort()
-  spec sorted = self
   before = @in_use.take()
   keys = before.map(place => @keys[place])
 
@@ -240,7 +234,6 @@ pub fn Directory.rebuild(edit self) -> List<Place> {
   self = Directory {}
   @hash = PerfectHash.new(keys, multiplier)
   @fill(keys)
-  prove every key: Int { keys.has(key) == (sorted.find(key) is not none) }
   before
 }
 

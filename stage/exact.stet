@@ -52,7 +52,5 @@ pub proof fn total_of_both<T: Exact>(left: [T], right: [T], part: fn(T) -> Total
 pub proof fn counted_join(left: [Entry], right: [Entry]) {
   claim every key: Int {
     counted(left + right, key) == plus(counted(left, key), counted(right, key))
-  } by {
-    total_of_both(left, right, entry => if entry.key == key { one(entry.value) } else { none })
   }
 }

@@ -178,12 +178,6 @@ fn add_to_cells(
 
   var places = [Place(0); most_guesses]
   for from in 0..keys.size by most_guesses {
-    invariant has_added(
-      Books { directory, cells, tally },
-      start,
-      paired(keys, values)[..min(from, keys.size)],
-    )
-
     spec before = Books { directory, cells, tally }
     to = min(from + most_guesses, keys.size)
     directory.guess(keys[from..to], edit places[..to - from])
@@ -231,7 +225,6 @@ fn add_all(
   cells.grow_to(directory.places(), empty_cell)
   var at = 0
   while at < keys.size {
-    invariant 0 <= at <= keys.size and cells.size == directory.places()
     invariant has_added(Books { directory, cells, tally }, start, paired(keys, values)[..at])
 
     spec before = Books { directory, cells, tally }
@@ -239,7 +232,6 @@ fn add_all(
     at += add_until_stuck(edit cells, directory, guesses[at..], keys[at..], values[at..])
     spec stuck = Books { directory, cells, tally }
     proof paired_slice(keys, values, from, keys.size)
-    prove has_added(stuck, before, paired(keys, values)[from..at])
     proof added_both(start, before, stuck, paired(keys, values), from, at)
     if at == keys.size { return }
 
@@ -446,7 +438,6 @@ fn moved(
   var all = List.filled(directory.places(), empty_cell)
   places = directory.in_order()
   for rank, place in places {
-    invariant all.size == directory.places()
     invariant every at in 0..places.size {
       all[places[at]] == if at < rank { cells.get(before[at]) else empty_cell } else { empty_cell }
     }

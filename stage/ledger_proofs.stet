@@ -42,7 +42,6 @@ proof fn added_both(
   claim has_added(third, first, entries[..to])
 
   counted_join(entries[..from], entries[from..to])
-  prove entries[..from] + entries[from..to] == entries[..to]
 }
 
 proof fn paired_slice(keys: [Int], values: [u16], from: Int, to: Int) {

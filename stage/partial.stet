@@ -45,7 +45,6 @@ pub fn Partial.into_rows(take self) -> List<Row> {
   var all = List<Row>(), at = 0
   all.reserve_exact(@key_count())
   for done, row in @rows {
-    invariant 0 <= at <= @packed.size and is_in_order(all)
     invariant every earlier in all {
       (at == @packed.size or earlier.key < @packed[at].key)
         and (done == @rows.size or earlier.key < @rows[done].key)
@@ -109,7 +108,6 @@ pub fn merge_all(take partials: List<Partial>) -> Partial {
     waiting.push_back(partial)
   }
 
-  prove waiting.items() == old partials
   loop {
     invariant every key: Int {
       in_partials(waiting.items(), key) == in_partials(old partials, key)
@@ -200,8 +198,6 @@ proof fn packed_join(left: [PackedRow], right: [PackedRow]) {
     in_rows(unpacked(left + right), key)
       == plus(in_rows(unpacked(left), key), in_rows(unpacked(right), key))
   }
-
-  prove unpacked(left + right) == unpacked(left) + unpacked(right)
 
   rows_join(unpacked(left), unpacked(right))
 }

@@ -47,7 +47,6 @@ pub proof fn only_home_packs(batch: Batch, worker: Int, plan: Plan) {
 
   prove every at, key in batch.keys { home_of(key, plan.workers) == worker } by {
     prove batch.entries()[at] == Entry { key, value: batch.values[at] }
-    prove batch.count_of(Entry { key, value: batch.values[at] }) > 0
   }
 }
 
@@ -163,7 +162,6 @@ pub fn Router.route(edit self, readings: [Reading], start: Time, length: Int) ->
     prove run[..taken] == readings[..taken]
   }
 
-  prove before_review[..taken] == readings[..taken]
   prove has_taken(self, old self, as_entries(readings[..taken]))
   @spotter.observe(taken, at => readings[at].key)
   if @spotter.until_review == 0 { @review() }
@@ -222,7 +220,6 @@ fn Router.find_lanes(edit self) {
 
   @sifter.find_homes(@plan.workers)
   for lane in @plan.workers..@lanes.size {
-    invariant @sifter.is_padded() and is_same_block(@sifter, old @sifter)
     invariant every at, entry in @sifter.others() {
       @sifter.lanes_given()[at]
         == if @lane_map.lane_for(entry.key) < lane {
@@ -308,14 +305,10 @@ inline fn Router.deal_home(edit self, lane: Int) {
   var from = 0
   while from < count {
     invariant 0 <= from <= count and has_ordinary(self, old self, @sifter.picked()[..from])
-    invariant keeps_others(@lanes, old @lanes, lane)
-      and @lanes[lane].batch.size() < @plan.batch_size
 
     to = from + min(count - from, @room_in(lane))
     spec part = paired(@sifter.picked_keys()[from..to], @sifter.picked_values()[from..to])
     prove part == @sifter.picked()[from..to]
-    prove @sifter.picked()[..to] == @sifter.picked()[..from] + part
-    prove every entry: Entry { part.count_of(entry) <= @sifter.picked().count_of(entry) }
     @lanes[lane].batch.extend(@sifter.picked_keys()[from..to], @sifter.picked_values()[from..to])
     prove has_ordinary(self, old self, @sifter.picked()[..to])
     if @room_in(lane) == 0 { @dispatch(lane) }
@@ -342,12 +335,7 @@ fn Router.room_in(self, lane: Int) -> Int { @plan.batch_size - @lanes[lane].batc
 pub fn Router.flush(edit self) {
   claim holds_the_same(self, old self) and @is_flushed()
 
-  for lane in 0..@lanes.size {
-    invariant @lanes.size == old @lanes.size and holds_the_same(self, old self)
-    invariant every done in 0..lane { @lanes[done].batch.size() == 0 }
-
-    @dispatch(lane)
-  }
+  for lane in 0..@lanes.size { @dispatch(lane) }
 }
 
 pub fn Router.next_shipment(edit self) -> Shipment? {
@@ -439,7 +427,6 @@ fn Router.dispatch(edit self, lane: Int) {
   worker = if candidates.count == 1 { candidates.first } else { least_loaded(candidates, @loads()) }
   successor = @spares.successor(@lanes[lane].batch)
   batch = replace(edit @lanes[lane].batch, successor)
-  prove is_allowed(batch, worker, @plan)
   @sent[worker] += batch.size()
   @ready.push_back(Shipment { worker, batch })
 }

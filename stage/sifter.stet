@@ -96,7 +96,8 @@ pub simd fn Sifter.sift(
   var at: Size = 0, count: Size = 0
   while at + group <= readings.size and count <= limit and at - count <= top_limit {
     invariant count <= at <= readings.size and are_within(readings[..at], start, length)
-    invariant count <= max(limit + group, 0) and at - count <= max(top_limit + group, 0)
+
+    // The readings so far are split between the front of `keys` and the back of `top_values`.
     invariant paired(@keys[..count], @values[..count])
       == without_key(as_entries(readings[..at]), top_key)
     invariant has_top(
@@ -155,13 +156,8 @@ pub simd fn Sifter.sift(
       @keys[k] == keys_before[k] and @values[k] == values_before[k]
     }
 
-    prove every k in 0..group {
-      @keys[count + k] == moved_keys[k] and @values[count + k] == moved[k]
-    }
-
     prove paired(@keys[..count + ones], @values[..count + ones])
       == paired(keys_before[..count], values_before[..count]) + shuffled(entries, others)[..ones]
-    prove every k in 0..group { @top_values[back - group + k] == moved[k] }
     prove @top_values[back..] == tops_before[back..]
     prove as_entries(readings[..at + group]) == as_entries(readings[..at]) + entries
     proof sift_group(
@@ -243,7 +239,6 @@ pub simd fn Sifter.pick(edit self, lane: u8) {
     at = number * group
     wanted = is_wanted[number]
     spec entries = paired(@keys, @values)[at..at + group]
-    spec (keys_before, values_before) = (@picked_keys, @picked_values)
     prove every k in 0..group { is_set(wanted, k) == (@lanes[at + k] == lane) }
     var keys = [0; group], values = [u16(0); group], order = [u64(0); group]
     var moved_keys = [0; group], moved = [u16(0); group]
@@ -254,22 +249,11 @@ pub simd fn Sifter.pick(edit self, lane: u8) {
     for k in 0..group { moved[k] = values[Int(table[wanted][k] % group)] }
     for k in 0..group { @picked_keys[count + k] = moved_keys[k] }
     for k in 0..group { @picked_values[count + k] = moved[k] }
-    spec ones = Int(wanted.count_ones())
     prove every k in 0..group {
       moved_keys[k] == shuffled(entries, wanted)[k].key
         and moved[k] == shuffled(entries, wanted)[k].value
     }
 
-    prove every k in 0..count {
-      @picked_keys[k] == keys_before[k] and @picked_values[k] == values_before[k]
-    }
-
-    prove every k in 0..group {
-      @picked_keys[count + k] == moved_keys[k] and @picked_values[count + k] == moved[k]
-    }
-
-    prove paired(@picked_keys[..count + ones], @picked_values[..count + ones])
-      == paired(keys_before[..count], values_before[..count]) + shuffled(entries, wanted)[..ones]
     proof pick_group(paired(@keys, @values), @lanes, lane, at, wanted, group)
     count += wanted.count_ones()
   }
@@ -282,7 +266,6 @@ pub simd fn Sifter.pick(edit self, lane: u8) {
     @count.ceil_div(group) * group,
   )
   prove @others() == paired(@keys, @values)[..@count]
-  proof later_lanes_are_ignored(@others(), @lanes, @lanes_given(), lane)
   @picked_count = count
 }
 

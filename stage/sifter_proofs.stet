@@ -44,13 +44,6 @@ proof fn rank_by_bits(mask: u8, k: Int) {
 
   claim rank(mask, k) == (mask & ((u8(1) << k) - 1)).count_ones()
   claim rank(mask, group) == mask.count_ones()
-
-  prove rank(mask, k) == (mask & ((u8(1) << k) - 1)).count_ones() by {
-    cases k
-    unfold rank(mask, k) 9
-  }
-
-  prove rank(mask, group) == mask.count_ones() by { unfold rank(mask, group) 9 }
 }
 
 proof fn shuffle_moves(entries: [Entry], mask: u8, k: Int) {
@@ -65,7 +58,6 @@ proof fn shuffle_moves(entries: [Entry], mask: u8, k: Int) {
   rank_by_bits(mask, k)
   prove to == destination(mask, k)
   prove partitions.get(Int(mask))?.get(destination(u8(Int(mask)), k)) == u16(k)
-  prove 0 <= to < group and partitions[mask][to] == k
 }
 
 proof fn shuffle_splits(entries: [Entry], top_key: Int?, mask: u8, k: Int) {
@@ -82,7 +74,6 @@ proof fn shuffle_splits(entries: [Entry], top_key: Int?, mask: u8, k: Int) {
   if k > 0 {
     shuffle_splits(entries, top_key, mask, k - 1)
     shuffle_moves(entries, mask, k - 1)
-    prove entries[..k] == entries[..k - 1] + [entries[k - 1]]
   }
 }
 
@@ -109,16 +100,9 @@ proof fn sift_group(earlier: [Entry], entries: [Entry], top_key: Int?, mask: u8,
   claim has_top(tops, earlier + entries, top_key)
 
   shuffle_splits(entries, top_key, mask, group)
-  rank_by_bits(mask, 0)
-  prove entries[..group] == entries
   if top_key is some(key) {
     back = shuffled(entries, mask)[ones..]
-    prove back == entries.filter(entry => entry.key == top_key)
-    prove every entry in back { entry.key == key }
     prove all_for(key, tops) == back + all_for(key, tops[group - ones..])
-    prove every entry: Entry {
-      back.count_of(entry) == if entry.key == key { entries.count_of(entry) } else { 0 }
-    }
   }
 }
 
@@ -131,7 +115,6 @@ proof fn pick_group(entries: [Entry], lanes: [u8], lane: Int, at: Int, mask: u8,
     == in_lane(entries[..at], lanes, lane)
       + shuffled(entries[at..at + group], mask)[..rank(mask, k)]
 
-  rank_by_bits(mask, 0)
   if k > 0 {
     pick_group(entries, lanes, lane, at, mask, k - 1)
     shuffle_moves(entries[at..at + group], mask, k - 1)
@@ -146,14 +129,4 @@ proof fn padding_is_ignored(entries: [Entry], lanes: [u8], lane: Int, count: Int
   }
 
   if end > count { padding_is_ignored(entries, lanes, lane, count, end - 1) }
-}
-
-proof fn later_lanes_are_ignored(entries: [Entry], lanes: [u8], fewer: [u8], lane: Int) {
-  require entries.size <= fewer.size <= lanes.size, fewer == lanes[..fewer.size]
-
-  claim in_lane(entries, lanes, lane) == in_lane(entries, fewer, lane)
-
-  if not entries.is_empty() {
-    later_lanes_are_ignored(entries[..entries.size - 1], lanes, fewer, lane)
-  }
 }

@@ -43,10 +43,6 @@ pub fn Sketch.counts(self) -> [Counter] {
     @estimate(key) == 0 or any counter in result { counter.key == key }
   }
 
-  prove every key: Int { is_only_counter(@counters, @size, key) } by {
-    one_counter_each(@counters, @size, key)
-  }
-
   @counters[1..@size + 1]
 }
 
@@ -58,9 +54,6 @@ pub proof fn estimate_is_close(sketch: Sketch, key: Int) {
 
   claim 0 <= missed and missed * (sketch.capacity + 1) <= sketch.seen
   claim 0 <= sketch.estimate(key) <= sketch.seen and sketch.seen == sketch.given.size
-
-  prove all_counts(sketch.counters, sketch.size) >= 0
-  prove missed * (sketch.capacity + 1) <= sketch.cancels.count * (sketch.capacity + 1)
 }
 
 spec fn count_in(counters: [Counter], size: Int, key: Int) -> Int {
@@ -82,13 +75,6 @@ pub fn Sketch.add_all(edit self, keys: [Int]) {
   var at = 0
   spec var cancels = @cancels.count
   while at < keys.size {
-    invariant every other: Int {
-      count_in(@counters, @size, other)
-        <= (old self).estimate(other) + keys[..at].count(key => key == other)
-    }
-
-    invariant 0 <= at <= keys.size and @size <= @capacity and @counters.size == @capacity + 2
-    invariant are_positive(@counters, @size) and is_indexed(@counters, @slots, @size)
     invariant is_estimate(@counters, @size, @given + keys[..at], cancels, @capacity)
 
     (taken, size) = count_until_overfull(edit @counters, edit @slots, @size, keys[at..])
@@ -127,12 +113,7 @@ fn count_until_overfull(
   var size = in_use
   for at, key in keys {
     invariant 0 <= size < counters.size - 1 and are_positive(counters, size)
-    invariant is_indexed(counters, slots, size)
     invariant all_counts(counters, size) == all_counts(old counters, in_use) + at
-    invariant every other: Int {
-      count_in(counters, size, other)
-        == count_in(old counters, in_use, other) + keys[..at].count(k => k == other)
-    }
 
     slot = find_slot(counters, slots, key)
     spec (counters_before, slots_before, size_before) = (counters, slots, size)
@@ -156,11 +137,7 @@ inline fn find_slot(counters: [Counter], slots: [u16], key: Int) -> Int {
   claim has_passed_others(counters, slots, key, result)
 
   var slot = first_slot(key, slots.size)
-  while (slots[slot] != 0) & (counters[slots[slot]].key != key) {
-    invariant has_passed_others(counters, slots, key, slot)
-
-    slot = (slot + 1) % slots.size
-  }
+  while (slots[slot] != 0) & (counters[slots[slot]].key != key) { slot = (slot + 1) % slots.size }
 
   slot
 }
@@ -203,19 +180,14 @@ fn cancel_one_each(edit counters: [Counter], edit slots: [u16]) -> Size {
 
     Counter { key, count } = counters[number]
     proof one_counter_each(old counters, number - 1, key)
-    prove count_in(old counters, number - 1, key) == 0
     if count > 1 {
-      spec (counters_before, slots_before) = (counters, slots)
       size += 1
       slot = find_slot(counters, slots, key)
       slots[slot] = u16(size)
       counters[size] = Counter { key, count: count - 1 }
-      proof stays_indexed(counters_before, slots_before, size - 1, counters, slots, size, key, slot)
     }
   }
 
-  proof one_counter_each(old counters, full - 1, (old counters)[full].key)
-  prove count_in(old counters, full - 1, (old counters)[full].key) == 0
   size
 }
 

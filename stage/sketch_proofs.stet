@@ -81,18 +81,7 @@ proof fn stays_indexed(
   claim is_indexed(new_counters, new_slots, new_size)
 
   if slots[slot] == 0 {
-    prove every end, number in slots { number == 0 or counters[number].key != key } by {
-      prove end == slot
-        or is_on_the_way(key, slots.size, slot, end)
-        or is_on_the_way(key, slots.size, end, slot)
-    }
-
-    prove every number in 1..size + 1 { counters[number].key != key }
-    prove new_slots[slot] == new_size
-  }
-
-  prove every number in 1..size + 1 {
-    any held in new_slots { held == number }
+    prove every end, number in slots { number == 0 or counters[number].key != key }
   }
 }
 

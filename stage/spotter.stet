@@ -128,8 +128,6 @@ pub fn Spotter.review(edit self) {
 
   prove every key: Int {
     heavy.has(key) == (can_spread and is_heavy_by(@sketch, key, @plan, @heavy.has(key)))
-  } by {
-    estimate_is_close(@sketch, key)
   }
 
   prove every key: Int { agrees_with_samples(@sketch, key, @plan, @heavy.has(key)) } by {
@@ -167,14 +165,9 @@ proof fn sketch_is_large_enough(sketch: Sketch, key: Int, plan: Plan, was_heavy:
 
   estimate_is_close(sketch, key)
   missed = sketch.given.count_of(key) - sketch.estimate(key)
-  if sketch.capacity >= sketch.seen {
-    prove missed == 0
-  } else {
+  if sketch.capacity < sketch.seen {
     prove missed * 8000 <= missed * (sketch.capacity * plan.heavy_per_mille)
-    prove missed * sketch.capacity * plan.heavy_per_mille <= sketch.seen * plan.heavy_per_mille
   }
-
-  prove missed * 8000 <= plan.heavy_per_mille * sketch.seen
 }
 
 // Returns how many workers a key gets, if it was counted `count` times in `seen` samples.

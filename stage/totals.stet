@@ -64,16 +64,11 @@ pub simd fn row_of(key: Int, values: [u16]) -> Row {
 
   // This many values can't overflow 32 bits, and a vector holds twice as many of those as of Ints.
   for from in 0..values.size by 65_536 {
-    invariant sum == values[..min(from, values.size)].sum()
-    invariant every at in 0..min(from, values.size) { least <= values[at] <= greatest }
-    invariant values.has(least) and values.has(greatest)
-
     chunk = values[from..].first_items(65_536)
     var chunk_sum: u32 = 0
     for at, value in chunk {
       invariant chunk_sum == chunk[..at].sum() and chunk_sum <= 65_535 * at
       invariant every earlier in 0..from + at { least <= values[earlier] <= greatest }
-      invariant values.has(least) and values.has(greatest)
 
       chunk_sum +%= u32(value)
       least = min(least, value)
@@ -93,7 +88,6 @@ pub fn Tally.sorted_rows(self) -> List<Row> {
 
   var rows = @rows.values()
   rows.sort_by_int(row => row.key)
-  prove is_in_order(rows)
   prove every key: Int { in_rows(rows, key) == @totals(key) } by { one_row_each(rows, key) }
   rows
 }
@@ -113,6 +107,7 @@ pub fn merge(left: [Row], right: [Row]) -> List<Row> {
       in_rows(merged, key) == plus(in_rows(left[..i], key), in_rows(right[..j], key))
     }
 
+    // What's merged comes before all that's left on either side.
     invariant if is_in_order(left) and is_in_order(right) {
       is_in_order(merged) and every row in merged {
         (i == left.size or row.key < left[i].key) and (j == right.size or row.key < right[j].key)
@@ -164,8 +159,6 @@ pub spec fn is_in_order(rows: [Row]) -> Bool {
 pub proof fn rows_join(left: [Row], right: [Row]) {
   claim every key: Int {
     in_rows(left + right, key) == plus(in_rows(left, key), in_rows(right, key))
-  } by {
-    total_of_both(left, right, row => part_of(row, key))
   }
 }
 
