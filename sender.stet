@@ -12,66 +12,8 @@ pub unique type Sender {
   outlet: Outlet,
 }
   claim @router.has_room() and @window >= 0
+  // Each batch went to its keys' home, or to a worker that its heavy key may be spread over.
   claim every sent in @outlet.sent { is_allowed(sent, @router.plan) }
-
-spec fn is_allowed(sent: Sent, plan: Plan) -> Bool {
-  sent.contents is :readings(batch) and router.is_allowed(batch, sent.target, plan)
-}
-
-// How many times a reading has been sent for a window, or is waiting to be.
-spec fn Sender.taken(self, window: Int, entry: Entry) -> Int {
-  waiting = @router.held(entry, false) + @router.held(entry, true)
-  @outlet.sent.sum(sent => in_parcel(sent, window, entry))
-    + if window == @window { waiting } else { 0 }
-}
-
-spec fn in_parcel(sent: Sent, window: Int, entry: Entry) -> Int {
-  if sent.window == window and sent.contents is :readings(batch) {
-    batch.count_of(entry)
-  } else {
-    0
-  }
-}
-
-// Whether `after` has taken what `before` had, and each of these readings once, for its own window.
-spec fn has_taken(after: Sender, before: Sender, readings: [Reading]) -> Bool {
-  every window: Int {
-    every entry: Entry {
-      after.taken(window, entry)
-        == before.taken(window, entry)
-          + count_in_window(readings, before.window_length, window, entry)
-    }
-  }
-}
-
-spec fn count_in_window(readings: [Reading], length: Positive, window: Int, entry: Entry) -> Int {
-  readings.count(
-    reading => reading.time / length == window
-      and reading.key == entry.key
-      and reading.value == entry.value
-  )
-}
-
-spec fn Sender.has_sent_all(self) -> Bool {
-  every entry: Entry {
-    every as_heavy: Bool { @router.held(entry, as_heavy) == 0 }
-  }
-}
-
-proof fn all_in_one_window(readings: [Reading], length: Positive, window: Int) {
-  require reading.are_within(readings, window * length, length)
-
-  claim every other: Int {
-    every entry: Entry {
-      count_in_window(readings, length, other, entry)
-        == if other == window { as_entries(readings).count_of(entry) } else { 0 }
-    }
-  }
-
-  if readings.last() is some(last) {
-    all_in_one_window(readings[..readings.size - 1], length, window)
-  }
-}
 
 // A reading was refused, because its sender had already moved on to a later window. `position` is
 // its place in the slice that was given to `add_all`.
@@ -91,6 +33,7 @@ pub fn Sender.add(edit self, reading: Reading) fails Late | Stopped uses Mailbox
 // Counts the readings in order, and waits whenever the workers can't keep up. If one is late, those
 // before it have been counted and the rest haven't, and the sender can still be used.
 pub fn Sender.add_all(edit self, readings: [Reading]) fails Late | Stopped uses Mailboxes, tasks {
+  // Each reading is taken once, for its own window, and one is refused only if that has closed.
   claim if succeeds { has_taken(self, old self, readings) }
   claim if fails Late(late) {
     late.position < readings.size

@@ -73,7 +73,7 @@ pub fn Ledger.add(edit self, window: Int, batch: Batch, closed_through: Int) {
   claim @is_open(window) and @load(window) == (old self).load(window) + batch.size()
   claim every other: Int { other == window or keeps(self, old self, other) }
 
-  // A key gets no cell from a batch of its own, which is all that reaches a worker but its home.
+  // Only an ordinary batch gives a key a cell, and those go only to the key's home.
   claim every key: Int {
     if @may_pack(key) { (old self).may_pack(key) or batch.keys.has(key) }
   }

@@ -168,6 +168,7 @@ pub fn Router.route(edit self, readings: [Reading], start: Time, length: Int) ->
   taken
 }
 
+// Takes readings one at a time, up to the first that fills a batch.
 inline fn Router.route_each(edit self, readings: [Reading], start: Time, length: Int) -> Size {
   proved require @has_room()
 
