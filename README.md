@@ -95,25 +95,61 @@ in memory, with one sender and three workers. These are millions of readings a s
 Spreading helps only while a worker is the slowest part.
 
 ## What's proved and what's tested
-A worker keeps most totals in small packed cells, and the rest in a plain tally. These are proved of
-the parts, for every input:
-- Adding a value to a cell keeps its count, sum, minimum and maximum exact. A cell refuses a value
-  only when it's full, and is then unchanged.
-- Adding readings or totals to a tally, and merging two lists of a tally's rows, keep each key's
-  count and sum exact. Merging two sorted lists gives a sorted one, with one row for each key.
-- Merging two lists of cells loses and repeats none of them, and keeps them in order of key.
-- A thread's inbox closes a window exactly when every source has reported on it. It doesn't lose or
-  repeat what it accepts, deliver anything for a window that it has already reported closed, or hold
-  more than its limit. That a source sends nothing behind its own marker is checked on every call.
-- Given an estimate, a key gets several workers only if its share is over the threshold, or it was
-  heavy and hasn't cooled. It never gets more than the plan allows.
-- The worker that's picked from a key's candidates has the least load of any of them.
-- Adding keys to the sketch raises no key's estimate by more than the times that it was among them.
-  The sketch never outgrows its size.
+The work that each thread does on its data is proved, fast paths included. How the threads are
+joined up is tested. The proofs hold for every input, and are about calls that return, so they don't
+rule out a panic or a hang.
 
-The rest is only tested. That's finding a key's cell, putting cells and tallies together, adding up
-a heavy key's batch, a tally's minimums and maximums, sampling, how low an estimate can be, keeping
-track of loads, routing, and the threads that join the parts, including stopping and not
-deadlocking. The router and the sketch are compared with plain versions of themselves. The whole
-stage is compared with a plain count under many simulated orders of threads, and on up to 256 real
-ones.
+### Proved
+**Totals are exact.** That's each key's count, sum, minimum and maximum.
+- A sender takes each reading once, for the window that its time is in, and has sent all of a
+  window's readings by the time that it moves on. It calls a reading `Late` only if it has moved
+  past that window, and has then taken just those before it.
+- A worker adds each batch to its window's totals exactly, and changes no other window's. That holds
+  as keys get cells, cells fill up, and the directory that finds them is rebuilt or dropped. Its
+  report on a window has just those totals.
+- Merging the workers' reports adds them up exactly. The window's rows are in order of key, with one
+  for each key that's in a report, and `Window.row` finds it.
+
+**Only heavy keys are spread.**
+- A review finds a key heavy only if its share of the samples is over the threshold, or over half of
+  that if it was heavy already. Where the plan lets keys spread, it's sure to if the share is over
+  nine eighths of the threshold, or five eighths for one that was heavy.
+- The sketch's estimate is never too high, and is low by at most `samples / (counters + 1)`.
+- A sender reviews after each `review_every` readings, and then routes by that review. A reading of
+  a key that isn't heavy, or has cooled, goes to that key's home.
+- A heavy key's batch goes to the least loaded of its candidates. Those are among the first
+  `max_spread` workers from its home on, for every sender.
+- A sender sends a key in the kind of batch that gets cells only to its home, and a worker has cells
+  only for keys that came in such a batch. So no two workers have a cell for one key.
+
+**Windows close in full, or not at all.**
+- A thread's inbox closes a window exactly when every source has reported on it. It doesn't lose or
+  repeat what it accepts, or deliver anything for a window that it has already reported closed.
+- Asked for the windows that have closed, a worker's ledger reports each open one among them, oldest
+  first, and forgets it.
+- Once a sender has failed with `Stopped`, it sends nothing more and closes no more windows.
+
+**Some of the limits on memory.** An inbox never holds more than `queue_size`, and takes nothing
+from more than `max_open_windows` ahead. A batch never has more than `batch_size` readings, and the
+sketch never outgrows its size. A sender asks for a spare batch back for each one that it sends.
+
+### Checked on every call
+These would be bugs in the stage, and each is a panic:
+- A source sends something behind its own marker.
+- Two workers' reports have a cell for the same key.
+- The publisher gets a window again while it still holds that one.
+
+### Only tested
+- **The joins between the proved parts.** That's setting each thread up from the plan, that what's
+  sent reaches the right mailbox, and the loops in roles.stet that pass on what arrives. So it's
+  tested, and not proved, that the whole stage publishes each window once with the plain totals.
+  It's compared with a plain count under many simulated orders of threads, both on tiny loads and on
+  ones that reach the fast paths, and on up to 256 real threads.
+- **Stopping and waiting:** that a failure or a cancel is reported and stops every thread, and that
+  nothing deadlocks.
+- **That memory stays level.** A simulated test counts the spare batches, and
+  test/steady_memory.stet compares the peak memory of short and long days.
+- **How well it balances:** that the samples are fair, how many candidates a heavy key gets, that
+  loads fade at each review, and that homes are even. The router and the sketch are also compared
+  with plain versions of themselves.
+- A published window's `loads` and `duplicated_rows`.
