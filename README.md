@@ -95,9 +95,9 @@ in memory, with one sender and three workers. These are millions of readings a s
 Spreading helps only while a worker is the slowest part.
 
 ## What's proved and what's tested
-The work that each thread does on its data is proved, fast paths included. How the threads are
-joined up is tested. The proofs hold for every input, and are about calls that return, so they don't
-rule out a panic or a hang.
+The routing, counting and merging within each thread are proved, fast paths included. How the
+threads are joined up is tested. The proofs hold for every input, and are about calls that return,
+so they don't rule out a panic or a hang.
 
 ### Proved
 **Totals are exact.** That's each key's count, sum, minimum and maximum.
