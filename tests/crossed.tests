@@ -4,7 +4,7 @@ import cores
 import heavykeys { Mailboxes, Plan, Reading, Sender, Stopped, mailboxes, run_thread }
 import sim
 import tasks
-import ./harness { Published, Shelf }
+import ./harness { Published, Shelf, plain_totals, published_totals }
 
 with Published = Shelf.new()
 
@@ -27,4 +27,49 @@ test "a feed that has another stage's mailboxes is refused, and no short count i
   }
 
   expect Published.all() == []
+}
+
+type Few = Int where 1 <= it <= 3
+
+// A sender's call, which adds that many readings or else just lets time pass.
+data Call { pause: Few, readings: Few?, is_astray: Bool }
+
+fn Call.readings_at(self, time: Int) -> List<Reading> {
+  List.filled_by(@readings else 0, key => Reading { time, key, value: time })
+}
+
+fn Call.make(self, edit sender: Sender, time: Int) {
+  if @readings is none { sender.advance_to(time) } else { sender.add_all(@readings_at(time)) }
+}
+
+test "whichever calls go astray, the totals are exact or the caller is told" (
+  workers: Few,
+  other_workers: Few,
+  batch_size: Few,
+  calls: List<Call>,
+) {
+  sim.allow_panics(1)
+  plan = Plan { window_length: 4, workers, batch_size }
+  times = List.filled_by(calls.size, at => calls[..at + 1].sum(call => Int(call.pause)))
+  readings = List.filled_by(calls.size, at => calls[at].readings_at(times[at])).flatten()
+  plain = plain_totals(plan.window_length, readings)
+  with Mailboxes = mailboxes(plan) {
+    run_contained(plan, (edit sender) => {
+      for at, call in calls {
+        if call.is_astray {
+          with Mailboxes = mailboxes(Plan { ..plan, workers: other_workers }) {
+            call.make(edit sender, times[at])
+          }
+        } else {
+          call.make(edit sender, times[at])
+        }
+      }
+    }) catch tasks.StopReport(_) {
+      expect calls.any(call => call.is_astray)
+      expect published_totals() == plain.first_items(Published.all().size)
+      return
+    }
+  }
+
+  expect published_totals() == plain
 }
