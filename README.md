@@ -46,6 +46,8 @@ fn main() {
   may catch.
 - **A window waits for every sender.** One that has nothing to send has to call
   `sender.advance_to(time)` as time passes, or the others will wait for it too.
+- **One `with` has to cover both `feed` and `run_thread`,** as it does above. A `feed` uses the
+  mailboxes from where you write or name it, and it's a panic if it sends with another stage's.
 - **The first failure stops every thread,** and is the one that's reported. A cancel or a deadline
   is reported as `Stopped`. The windows that were published by then are complete.
 - To see the spreading, look at a window's `loads` and `duplicated_rows`, or `sender.heavy_keys()`.

@@ -32,6 +32,16 @@ type Contents = readings(Batch) | partial(Report) | whole(Merged)
 // What a thread needs in order to wait on a mailbox.
 data Address { thread: Int, has_mail: tasks.Notify, has_room: tasks.Notify }
 
+// Returns the number to reach this mailbox by. A `feed` brings the mailboxes from where it's
+// written, and if those are another stage's, that number would take its readings there.
+fn Address.checked_thread(self) -> Int {
+  if Mailboxes.address_of(@thread) != self {
+    panic("write `feed` inside the same `with Mailboxes` that its stage runs in")
+  }
+
+  @thread
+}
+
 // Returns the mailboxes for one run of a stage.
 pub fn mailboxes(plan: Plan) -> List<Mailbox> uses tasks {
   var all = List<Mailbox>()
@@ -148,11 +158,12 @@ fn Outlet.send(edit self, target: Int, window: Int, take contents: Contents) fai
   @mark(window - 1)
 
   address = @targets[target]
+  thread = address.checked_thread()
   spec entry = Sent { target, window, contents }
   var unsent: Parcel<Contents>? = Parcel { source: @source, window, contents }
   @is_broken = true
   outcome = address.has_room.wait_for_item(() => {
-    if unsent.take() is some(parcel) { unsent = Mailboxes.offer(address.thread, parcel) }
+    if unsent.take() is some(parcel) { unsent = Mailboxes.offer(thread, parcel) }
     if unsent is none { true } else { none }
   })
 
@@ -172,7 +183,7 @@ fn Outlet.mark(edit self, through: Int) fails Stopped {
   if through <= @marked_through { return }
   @marked_through = through
   @is_broken = true
-  for address in @targets { Mailboxes.mark(address.thread, @source, through) }
+  for address in @targets { Mailboxes.mark(address.checked_thread(), @source, through) }
   @is_broken = false
 }
 
