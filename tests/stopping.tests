@@ -103,3 +103,20 @@ test "a batch that's dropped after a deadline has passed isn't forgotten" {
 
   expect Published.all() == []
 }
+
+test "a deadline that passes while the last windows are being saved is reported" {
+  roomy = Plan { window_length: 2, senders: 2 }
+  with Mailboxes = mailboxes(roomy) {
+    expect tasks.limit_waits(3500ms, () => cores.each(roomy.threads(), thread => {
+      run_thread(
+        thread,
+        (edit sender) => sender.add_all(readings),
+        window => {
+          if tasks.sleep(1s) is :woke { Published.put(window) }
+        },
+      )
+    })) fails Stopped {}
+  }
+
+  expect complete_windows() == 3
+}
