@@ -120,3 +120,52 @@ test "a deadline that passes while the last windows are being saved is reported"
 
   expect complete_windows() == 3
 }
+
+type Few = Int where 1 <= it <= 4
+type Cause = deadline_for_all | deadline_for_publisher | failed_feed
+
+// Each window takes two minutes to publish, and the stop comes halfway through number `last`.
+fn stop_while_publishing(shape: Plan, cause: Cause, last: Few) {
+  stop = 2m * last - 1m
+  cores.each(shape.threads(), thread => {
+    has_deadline = cause is :deadline_for_all
+      or (cause is :deadline_for_publisher and thread == shape.threads() - 1)
+    tasks.limit_waits(
+      if has_deadline { stop } else { forever },
+      () => run_thread(
+        thread,
+        (edit sender) => {
+          sender.add_all(readings)
+          sender.advance_to(readings.size)
+          if cause is :failed_feed and tasks.sleep(stop) is :woke { fail Broken {} }
+        },
+        window => {
+          Published.put(window)
+          _ = tasks.sleep(2m)
+        },
+      ),
+    ) catch problem {
+      // The others have to stop before `cores.each` would cancel them.
+      _ = tasks.sleep(1h)
+      fail problem
+    }
+  })
+}
+
+test "a stop during any window is reported, and no later window is published" (
+  cause: Cause,
+  last: Few,
+  mergers: Few,
+  room: Few,
+) {
+  shape = Plan { ..plan, mergers, queue_size: room, max_open_windows: room }
+  with Mailboxes = mailboxes(shape) {
+    if cause is :failed_feed {
+      expect simulate(only: [], () => stop_while_publishing(shape, cause, last)) fails Broken {}
+    } else {
+      expect simulate(only: [], () => stop_while_publishing(shape, cause, last)) fails Stopped {}
+    }
+  }
+
+  expect complete_windows() == last
+}
