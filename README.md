@@ -49,7 +49,8 @@ fn main() {
 - **One `with` has to cover both `feed` and `run_thread`,** as it does above. A `feed` uses the
   mailboxes from where you write or name it, and it's a panic if it sends with another stage's.
 - **The first failure stops every thread,** and is the one that's reported. A cancel or a deadline
-  is reported as `Stopped`. The windows that were published by then are complete.
+  is reported as `Stopped`. The windows that were published by then are complete, though a cancel
+  may have cut short the call of `publish` that was under way.
 - To see the spreading, look at a window's `loads` and `duplicated_rows`, or `sender.heavy_keys()`.
 
 | In `Plan` | Default | Meaning |

@@ -62,7 +62,8 @@ Stopped is Shown {
 // On the last thread it calls `publish` for each window that had readings, oldest first.
 //
 // If any thread fails or is canceled, they all stop, and just that one reports it. The windows that
-// were published by then are complete, and no others are published.
+// were published by then are complete, and no others are published. A stop during the last call of
+// `publish` is reported too, since that call may have been cut short.
 pub fn run_thread<E>(
   thread: Int,
   feed: fn(edit Sender) fails E | Stopped,

@@ -16,6 +16,7 @@ pub port Mailboxes {
 
   // Makes `offer`, `mark` and `collect` fail from now on. Returns false if they already did.
   internal shut(thread: Int) -> Bool
+  internal is_shut(thread: Int) -> Bool
 }
 
 pub locked type Mailbox {
@@ -112,6 +113,8 @@ pub Mailbox is Mailboxes {
     @address.has_room.wake_all()
     not replace(edit @is_shut, true)
   }
+
+  fn is_shut(self, _thread: Int) -> Bool { @is_shut }
 }
 
 // Stops all of a stage's threads. Of those that call this, it returns true for just the first.
@@ -119,6 +122,11 @@ fn shut_all(plan: Plan) -> Bool {
   if not Mailboxes.shut(0) { return false }
   for thread in 1..plan.threads() { _ = Mailboxes.shut(thread) }
   true
+}
+
+// A thread hears of a stop whenever it sends or collects. This is for work that does neither.
+fn fail_if_stopped(thread: Int) fails Stopped {
+  if tasks.is_canceled() or Mailboxes.is_shut(thread) { fail Stopped {} }
 }
 
 // One thread's way to send to the threads of the next layer.

@@ -106,12 +106,15 @@ fn run_publisher<E>(thread: Int, publish: fn(take Window) fails E) {
       if waiting.put(parcel.window, merged) is not none { panic("a window is merged only once") }
     }
 
-    drain_closed(
-      edit waiting,
-      delivery.closed_through,
-      (_, merged) => publish(merged.into_window()),
-    )
+    drain_closed(edit waiting, delivery.closed_through, (_, merged) => {
+      window = merged.into_window()
+      fail_if_stopped(thread)
+      publish(window)
+    })
   })
+
+  // A canceled `publish` may have returned early, without saving the last window.
+  fail_if_stopped(thread)
 }
 
 // Removes the windows up to `closed_through`, and passes them to `finish`, oldest first.
