@@ -1,6 +1,7 @@
 // However a stage ends early, its caller is told, and what it published is complete.
 import cores
 import heavykeys { Mailboxes, Plan, Reading, Stopped, mailboxes, run_thread }
+import sim
 import tasks
 import ./harness { Published, Shelf, plain_totals, published_totals, run }
 
@@ -168,4 +169,20 @@ test "a stop during any window is reported, and no later window is published" (
   }
 
   expect complete_windows() == last
+}
+
+test "a feed's panic stops the stage, even if it's contained on its own thread" {
+  sim.allow_panics(1)
+  cores.each(plan.threads(), thread => {
+    tasks.isolated(
+      () => run_thread(thread, (edit sender) => {
+        if sender.index == 1 { panic("a bug in the feed") }
+        sender.add_all(readings)
+      }, Published.put)
+    ) catch tasks.StopReport(_) {
+      expect thread == 1
+    }
+  })
+
+  expect Published.all() == []
 }
