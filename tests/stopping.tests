@@ -186,3 +186,48 @@ test "a feed's panic stops the stage, even if it's contained on its own thread" 
 
   expect Published.all() == []
 }
+
+type Mishap = failure | crash
+
+fn Mishap.happen(self) fails Broken {
+  if self is :crash { panic("a bug in the caller's code") }
+  fail Broken {}
+}
+
+test "however a thread ends early, the others end too, and only that one reports it" (
+  mishap: Mishap,
+  is_in_feed: Bool,
+  last: Few,
+) {
+  sim.allow_panics(1)
+  windows_before = last - 1
+  culprit = if is_in_feed { 1 } else { plan.threads() - 1 }
+  simulate(only: [], () => cores.each(plan.threads(), thread => {
+    var has_reported = false
+    tasks.isolated(
+      () => run_thread(
+        thread,
+        (edit sender) => {
+          for reading in readings {
+            sender.add(reading)
+            if thread == culprit and reading.time / 2 == windows_before { mishap.happen() }
+          }
+        },
+        window => {
+          if thread == culprit and window.start / 2 == windows_before { mishap.happen() }
+          Published.put(window)
+        },
+      )
+    ) catch _ {
+      has_reported = true
+    }
+
+    expect has_reported == (thread == culprit)
+  }))
+
+  expect if is_in_feed {
+    complete_windows() <= windows_before
+  } else {
+    complete_windows() == windows_before
+  }
+}
