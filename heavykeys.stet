@@ -61,17 +61,20 @@ Stopped is Shown {
 // On each sender's thread it calls `feed` once, and that sender has finished when `feed` returns.
 // On the last thread it calls `publish` for each window that had readings, oldest first.
 //
-// If any thread fails or is canceled, they all stop, and just that one reports it. The windows that
-// were published by then are complete, and no others are published. A stop during the last call of
-// `publish` is reported too, since that call may have been cut short.
+// If any thread fails, panics or is canceled, they all stop, and just that one reports it. The
+// windows that were published by then are complete, and no others are published. A stop during the
+// last call of `publish` is reported too, since that call may have been cut short.
 pub fn run_thread<E>(
   thread: Int,
   feed: fn(edit Sender) fails E | Stopped,
   publish: fn(take Window) fails E,
 ) fails E | Stopped uses Mailboxes, tasks {
   plan = Mailboxes.occupy(thread)
+  duty = Duty { threads: plan.threads() }
   run_role(plan, thread, feed, publish) catch problem {
     // The other threads' failures follow from the first, and could hide it.
-    if shut_all(plan) { fail problem }
+    if shut_all(plan.threads()) { fail problem }
   }
+
+  duty.cancel_cleanup()
 }

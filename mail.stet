@@ -118,11 +118,16 @@ pub Mailbox is Mailboxes {
 }
 
 // Stops all of a stage's threads. Of those that call this, it returns true for just the first.
-fn shut_all(plan: Plan) -> Bool {
-  if not Mailboxes.shut(0) { return false }
-  for thread in 1..plan.threads() { _ = Mailboxes.shut(thread) }
-  true
+// Each of them shuts every mailbox, since a limit may have stopped the first one partway.
+fn shut_all(threads: Int) -> Bool {
+  is_first = Mailboxes.shut(0)
+  for thread in 1..threads { _ = Mailboxes.shut(thread) }
+  is_first
 }
+
+// A thread holds this until its work is done. If a panic or a limit ends just that thread, as in
+// `tasks.isolated`, no `catch` runs, and the others would wait for it forever.
+unique type Duty { threads: Int } cleanup shut_all(threads)
 
 // A thread hears of a stop whenever it sends or collects. This is for work that does neither.
 fn fail_if_stopped(thread: Int) fails Stopped {
