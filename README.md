@@ -105,8 +105,8 @@ so they don't rule out a panic or a hang.
 ### Proved
 **Totals are exact.** That's each key's count, sum, minimum and maximum.
 - A sender takes each reading once, for the window that its time is in, and has sent all of a
-  window's readings by the time that it moves on. It calls a reading `Late` only if it has moved
-  past that window, and has then taken just those before it.
+  window's readings by the time that it moves on. It calls a reading `Late` only if an earlier
+  reading or `advance_to` has moved it past that window, and has then taken just those before it.
 - A worker adds each batch to its window's totals exactly, and changes no other window's. That holds
   as keys get cells, cells fill up, and the directory that finds them is rebuilt or dropped. Its
   report on a window has just those totals.

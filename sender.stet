@@ -42,15 +42,29 @@ pub fn Sender.add_all(edit self, readings: [Reading]) fails Late | Stopped uses 
       and late.time / @window_length < @window
   }
 
+  // It moves on only for a reading that it has reached, so it can't make the next ones late.
+  claim if succeeds { has_followed(self, old self, readings) }
+  claim if fails Late(late) {
+    has_followed(self, old self, readings.first_items(late.position))
+  }
+
   claim @outlet.is_broken == (old @outlet.is_broken or fails Stopped)
 
   var position = 0
+  spec var leader = 0
   while position < readings.size {
     // Each pass takes readings of just one window, after moving on to it.
     invariant 0 <= position <= readings.size and has_taken(self, old self, readings[..position])
 
+    // `leader` is the reading that last moved the sender on.
+    invariant @window == old @window
+      or (0 <= leader <= position
+        and leader < readings.size
+        and readings[leader].time / @window_length == @window)
+
     time = readings[position].time
     if time < @window_start() { fail Late { time, position } }
+    spec leader = if time / @window_length > @window { position } else { leader }
     @advance_to(time)
     spec before = self
     count = @router.route(readings[position..], @window_start(), @window_length)

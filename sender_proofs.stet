@@ -31,6 +31,12 @@ spec fn has_taken(after: Sender, before: Sender, readings: [Reading]) -> Bool {
   }
 }
 
+// Whether `after` is in the window that `before` was, or in that of one of these readings.
+spec fn has_followed(after: Sender, before: Sender, readings: [Reading]) -> Bool {
+  after.window == before.window
+    or any reading in readings { reading.time / before.window_length == after.window }
+}
+
 spec fn count_in_window(readings: [Reading], length: Positive, window: Int, entry: Entry) -> Int {
   readings.count(
     reading => reading.time / length == window
