@@ -83,7 +83,8 @@ The stage is at its fastest when:
 - **Most keys come back in each window.**
 - **`add_all` gets hundreds of readings at a time.**
 
-Anything else is counted just as exactly, but takes about three times as long.
+Anything else is counted just as exactly, but takes about three times as long, and up to about four
+times the memory.
 
 `stet build bench/main.stet -o tmp/bench && tmp/bench` counts 20 million readings that are already
 in memory, with one sender and three workers. These are millions of readings a second.
@@ -100,7 +101,7 @@ Spreading helps only while a worker is the slowest part.
 ## What's proved and what's tested
 The routing, counting and merging within each thread are proved, fast paths included. How the
 threads are joined up is tested. The proofs hold for every input, and are about calls that return,
-so they don't rule out a panic or a hang.
+so they don't rule out a panic, a hang or a needless `Stopped`.
 
 ### Proved
 **Totals are exact.** That's each key's count, sum, minimum and maximum.
@@ -114,14 +115,14 @@ so they don't rule out a panic or a hang.
   for each key that's in a report, and `Window.row` finds it.
 
 **Only heavy keys are spread.**
-- A review finds a key heavy only if its share of the samples is over the threshold, or over half of
-  that if it was heavy already. Where the plan lets keys spread, it's sure to if the share is over
-  nine eighths of the threshold, or five eighths for one that was heavy.
+- A review finds a key heavy only if its share of that sender's samples is over the threshold, or
+  over half of that if it was heavy already. Where the plan lets keys spread, it's sure to if the
+  share is over nine eighths of the threshold, or five eighths for one that was heavy.
 - The sketch's estimate is never too high, and is low by at most `samples / (counters + 1)`.
 - A sender reviews after each `review_every` readings, and then routes by that review. A reading of
   a key that isn't heavy, or has cooled, goes to that key's home.
-- A heavy key's batch goes to the least loaded of its candidates. Those are among the first
-  `max_spread` workers from its home on, for every sender.
+- A heavy key's batch goes to the least loaded of its candidates, by that sender's own count of what
+  it has sent. They're among the first `max_spread` workers from its home on, for every sender.
 - A sender sends a key in the kind of batch that gets cells only to its home, and a worker has cells
   only for keys that came in such a batch. So no two workers have a cell for one key.
 
@@ -148,11 +149,11 @@ These would be bugs in the stage, and each is a panic:
   tested, and not proved, that the whole stage publishes each window once with the plain totals.
   It's compared with a plain count under many simulated orders of threads, both on tiny loads and on
   ones that reach the fast paths, and on up to 256 real threads.
-- **Stopping and waiting:** that a failure or a cancel is reported and stops every thread, and that
-  nothing deadlocks.
+- **Stopping and waiting:** that a failure, a panic or a cancel is reported and stops every thread,
+  that a `feed` with another stage's mailboxes loses nothing silently, and that nothing deadlocks.
 - **That memory stays level.** A simulated test counts the spare batches, and
   test/steady_memory.stet compares the peak memory of short and long days.
-- **How well it balances:** that the samples are fair, how many candidates a heavy key gets, that
-  loads fade at each review, and that homes are even. The router and the sketch are also compared
-  with plain versions of themselves.
+- **How well it balances:** that the samples are a fair draw from the readings, how many candidates
+  a heavy key gets, that loads fade at each review, and that homes are even. The router and the
+  sketch are also compared with plain versions of themselves.
 - A published window's `loads` and `duplicated_rows`.
