@@ -25,14 +25,26 @@ Late is Shown {
   }
 }
 
+// A reading was refused, because its window is more than the plan's `max_jump` after its sender's.
+// `position` is its place in the slice that was given to `add_all`.
+pub data TooEarly { time: Time, position: Size }
+
+TooEarly is Shown {
+  fn text(self) -> Text {
+    "a reading for time {@time} was more than max_jump windows ahead of its sender"
+  }
+}
+
 // Counts one reading. `add_all` is several times faster.
-pub fn Sender.add(edit self, reading: Reading) fails Late | Stopped uses Mailboxes, tasks {
+pub fn Sender.add(edit self, reading: Reading) fails Late | TooEarly | Stopped
+    uses Mailboxes, tasks {
   @add_all([reading])
 }
 
 // Counts the readings in order, and waits whenever the workers can't keep up. If one is late, those
 // before it have been counted and the rest haven't, and the sender can still be used.
-pub fn Sender.add_all(edit self, readings: [Reading]) fails Late | Stopped uses Mailboxes, tasks {
+pub fn Sender.add_all(edit self, readings: [Reading]) fails Late | TooEarly | Stopped
+    uses Mailboxes, tasks {
   // Each reading is taken once, for its own window, and one is refused only if that has closed.
   claim if succeeds { has_taken(self, old self, readings) }
   claim if fails Late(late) {

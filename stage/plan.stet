@@ -26,6 +26,8 @@ pub data Plan {
   queue_size: Positive = 16,
   // A thread waits instead of getting this many windows ahead of the slowest one of its kind.
   max_open_windows: Positive = 8,
+  // The most windows that one reading can move its sender on by. With none, there's no limit.
+  max_jump: Positive? = none,
 } where senders + workers + mergers < max_threads
 
 // Returns how many threads to start. That's one more than the plan lists, for the publisher.
