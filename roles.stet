@@ -22,6 +22,7 @@ fn run_sender<E>(plan: Plan, index: Size, feed: fn(edit Sender) fails E | Stoppe
   var sender = Sender {
     index,
     window_length: plan.window_length,
+    max_jump: plan.max_jump,
     router: Router.new(plan, index),
     outlet: Outlet.new(index, first_worker(plan), plan.workers),
   }

@@ -7,7 +7,10 @@ pub unique type Sender {
   // Which of the plan's senders this is, from 0.
   pub readonly index: Size,
   window_length: Positive,
+  max_jump: Positive?,
   window: Int = 0,
+  // Until it has taken a reading or been advanced, `window` says nothing about what the time is.
+  knows_time: Bool = false,
   router: Router,
   outlet: Outlet,
 }
@@ -38,6 +41,10 @@ TooEarly is Shown {
 // Counts one reading. `add_all` is several times faster.
 pub fn Sender.add(edit self, reading: Reading) fails Late | TooEarly | Stopped
     uses Mailboxes, tasks {
+  // However wrong a tower's clock is, its reading can't carry the sender far from the others'.
+  claim if old @knows_time and @max_jump is some(limit) { @window <= old @window + limit }
+  claim if fails TooEarly(_) { identical(self, old self) }
+
   @add_all([reading])
 }
 
@@ -45,7 +52,7 @@ pub fn Sender.add(edit self, reading: Reading) fails Late | TooEarly | Stopped
 // before it have been counted and the rest haven't, and the sender can still be used.
 pub fn Sender.add_all(edit self, readings: [Reading]) fails Late | TooEarly | Stopped
     uses Mailboxes, tasks {
-  // Each reading is taken once, for its own window, and one is refused only if that has closed.
+  // Each reading is taken once, for its own window, and one is late only if that has closed.
   claim if succeeds { has_taken(self, old self, readings) }
   claim if fails Late(late) {
     late.position < readings.size
@@ -54,29 +61,39 @@ pub fn Sender.add_all(edit self, readings: [Reading]) fails Late | TooEarly | St
       and late.time / @window_length < @window
   }
 
-  // It moves on only for a reading that it has reached, so it can't make the next ones late.
+  claim if fails TooEarly(early) {
+    early.position < readings.size
+      and has_taken(self, old self, readings[..early.position])
+      and early.time == readings[early.position].time
+      and jumps_too_far(old self, readings, early.position)
+  }
+
+  // It moves on only for the readings that it takes, and by no more than `max_jump` for each.
   claim if succeeds { has_followed(self, old self, readings) }
   claim if fails Late(late) {
     has_followed(self, old self, readings.first_items(late.position))
   }
 
+  claim if fails TooEarly(early) {
+    has_followed(self, old self, readings.first_items(early.position))
+      and if early.position == 0 { identical(self, old self) }
+  }
+
   claim @outlet.is_broken == (old @outlet.is_broken or fails Stopped)
 
   var position = 0
-  spec var leader = 0
+  spec var reached = 0
   while position < readings.size {
     // Each pass takes readings of just one window, after moving on to it.
     invariant 0 <= position <= readings.size and has_taken(self, old self, readings[..position])
 
-    // `leader` is the reading that last moved the sender on.
-    invariant @window == old @window
-      or (0 <= leader <= position
-        and leader < readings.size
-        and readings[leader].time / @window_length == @window)
+    // A pass may move on to a reading's window, and leave the reading itself to the next pass.
+    invariant position <= reached <= min(position + 1, readings.size)
+    invariant has_followed(self, old self, readings[..reached])
+    invariant if reached == 0 { identical(self, old self) }
 
     time = readings[position].time
     if time < @window_start() { fail Late { time, position } }
-    spec leader = if time / @window_length > @window { position } else { leader }
     @advance_to(time)
     spec before = self
     count = @router.route(readings[position..], @window_start(), @window_length)
@@ -84,6 +101,7 @@ pub fn Sender.add_all(edit self, readings: [Reading]) fails Late | TooEarly | St
     proof all_in_one_window(routed, @window_length, @window)
     prove has_taken(self, before, routed)
     prove readings[..position + count] == readings[..position] + routed
+    spec reached = position + max(count, 1)
     position += count
     @send_batches()
   }
@@ -96,8 +114,9 @@ pub fn Sender.advance_to(edit self, time: Time) fails Stopped uses Mailboxes, ta
     has_taken(self, old self, []) and @window == max(old @window, time / @window_length)
   }
 
-  claim @outlet.is_broken == (old @outlet.is_broken or fails)
+  claim @knows_time and @outlet.is_broken == (old @outlet.is_broken or fails)
 
+  @knows_time = true
   if time - @window_start() < @window_length { return }
   window = time / @window_length
   @close_through(window - 1)

@@ -31,10 +31,24 @@ spec fn has_taken(after: Sender, before: Sender, readings: [Reading]) -> Bool {
   }
 }
 
-// Whether `after` is in the window that `before` was, or in that of one of these readings.
+// Whether `after` is where these readings lead from `before`, with none of them jumping too far.
 spec fn has_followed(after: Sender, before: Sender, readings: [Reading]) -> Bool {
-  after.window == before.window
-    or any reading in readings { reading.time / before.window_length == after.window }
+  after.window == window_after(before, readings)
+    and after.knows_time == (before.knows_time or not readings.is_empty())
+    and every at in 0..readings.size { not jumps_too_far(before, readings, at) }
+}
+
+// The window that a sender is in once it has taken these readings.
+spec fn window_after(before: Sender, readings: [Reading]) -> Int {
+  if readings.last() is some(last) { last.time / before.window_length } else { before.window }
+}
+
+// Whether the reading at `at` is over the limit, for a sender that has taken those before it.
+spec fn jumps_too_far(before: Sender, readings: [Reading], at: Int) -> Bool {
+  limit = before.max_jump else return false
+  reading = readings.get(at) else return false
+  (before.knows_time or at > 0)
+    and reading.time / before.window_length > window_after(before, readings[..at]) + limit
 }
 
 spec fn count_in_window(readings: [Reading], length: Positive, window: Int, entry: Entry) -> Int {

@@ -1,5 +1,8 @@
 // With `max_jump`, a reading from far in the future is refused, and costs no other reading.
-import heavykeys { Late, Mailboxes, Plan, Reading, Sender, Stopped, TooEarly, mailboxes }
+import heavykeys {
+  Late, Mailboxes, Plan, Reading, Sender, Stopped, Time, TooEarly, Window, mailboxes,
+}
+import random
 import ./harness { Published, Shelf, plain_totals, published_totals, run }
 
 const plan = Plan { window_length: 60, max_jump: 5 }
@@ -38,4 +41,132 @@ test "a tower whose clock is a day ahead costs just its own reading" {
   })
 
   expect published_totals() == plain_totals(60, good)
+}
+
+type Call = add(List<Reading>) | advance(Time)
+
+fn make_calls(edit sender: Sender, calls: [Call]) -> List<Refusal> {
+  var refusals = List<Refusal>()
+  for call in calls {
+    match call {
+      :add(readings) => refusals += add_skipping(edit sender, readings)
+      :advance(time) => sender.advance_to(time)
+    }
+  }
+
+  refusals
+}
+
+data Verdict { taken: List<Reading> = [], refusals: List<Refusal> = [] }
+
+// What one sender should make of these calls, going by README.md's rules a reading at a time.
+fn plain_verdict(rules: Plan, calls: [Call]) -> Verdict {
+  var verdict = Verdict {}, current: Int? = none
+  for call in calls {
+    match call {
+      :advance(time) => current = max(current else 0, time / rules.window_length)
+      :add(readings) => for reading in readings {
+        window = reading.time / rules.window_length
+        jump = window - (current else window)
+        if jump < 0 {
+          verdict.refusals.push(:late(reading.time))
+        } else if rules.max_jump is some(limit) and jump > limit {
+          verdict.refusals.push(:too_early(reading.time))
+        } else {
+          verdict.taken.push(reading)
+          current = window
+        }
+      }
+    }
+  }
+
+  verdict
+}
+
+type Few = Int where 1 <= it <= 3
+type Soon = Int where 0 <= it <= 20
+
+// Small times often fall on either side of a limit, and a bad clock may say anything.
+type Stamp = soon(Soon) | wild(Time)
+type Step = add(List<Stamp>) | advance(Stamp)
+
+fn Stamp.time(self) -> Time {
+  match self {
+    :soon(time) => time
+    :wild(time) => time
+  }
+}
+
+fn Step.call(self) -> Call {
+  match self {
+    :add(stamps) => :add(stamps.map(stamp => Reading { time: stamp.time(), key: 1, value: 1 }))
+    :advance(stamp) => :advance(stamp.time())
+  }
+}
+
+test "whatever the clocks say, each sender refuses just what the plain rules do" (
+  length: Few,
+  max_jump: Few?,
+  first: List<Step>,
+  second: List<Step>,
+) {
+  rules = Plan { window_length: length, senders: 2, workers: 2, max_jump }
+  feeds = [first, second].map(steps => steps.map(step => step.call()))
+  verdicts = feeds.map(calls => plain_verdict(rules, calls))
+  with Mailboxes = mailboxes(rules) {
+    simulate(only: [], () => run(rules, (edit sender) => {
+      expect make_calls(edit sender, feeds[sender.index]) == verdicts[sender.index].refusals
+    }))
+  }
+
+  expect published_totals() == plain_totals(length, verdicts.flat_map(verdict => verdict.taken))
+}
+
+const bad_tower = 99
+
+// Six windows, with a new heavy key in each, and bad clocks from just over the limit to far beyond.
+fn busy_feed(edit rng: random.Rng) -> List<Reading> {
+  bad_gap = [3, 40, 500][rng.below(3)]
+  List.filled_by(1800, at => if at > 0 and rng.below(bad_gap) == 0 {
+    Reading { time: at / 5 + (360 << rng.below(50)), key: bad_tower, value: 1 }
+  } else {
+    key = if rng.below(2) == 0 { at / 300 } else { rng.below(50) }
+    Reading { time: at / 5, key, value: rng.below(1500) }
+  })
+}
+
+test "totals, loads and heavy keys are those of the same feed without its bad clocks" (seed: u32) {
+  var rng = random.new(seed)
+  busy = Plan {
+    ..plan,
+    heavy_per_mille: 200,
+    review_every: [7, 100][rng.below(2)],
+    batch_size: [3, 50][rng.below(2)],
+  }
+
+  slices = busy_feed(edit rng).chunks([5, 150, 1800][rng.below(3)]).map(slice => copy slice)
+  good = slices.map(slice => slice.filter(reading => reading.key != bad_tower))
+  expect outcome(busy, slices) == outcome(Plan { ..busy, max_jump: none }, good)
+}
+
+locked port Heavy = HeavyLog { put, all }
+
+type HeavyLog { keys: List<List<Int>> = [] }
+
+fn HeavyLog.put(edit self, take keys: List<Int>) { @keys.push(keys) }
+
+fn HeavyLog.all(self) -> List<List<Int>> { @keys }
+
+// Returns the windows that are published, and the keys that were heavy after each slice.
+fn outcome(rules: Plan, slices: [List<Reading>]) -> (List<Window>, List<List<Int>>) {
+  with Published = Shelf.new(), Heavy = HeavyLog {}, Mailboxes = mailboxes(rules) {
+    run(rules, (edit sender) => {
+      for slice in slices {
+        _ = add_skipping(edit sender, slice)
+        Heavy.put(sender.heavy_keys())
+      }
+    })
+
+    (Published.all(), Heavy.all())
+  }
 }
