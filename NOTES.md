@@ -31,6 +31,11 @@
 5. If the stage is stopped or something fails, the caller is told, and no incomplete window is
    published.
 6. A slow thread makes the others wait. It doesn't make memory grow without limit, or hang them.
+7. No reading moves a sender that knows the time on by more than `max_jump` windows, and one within
+   the limit is never refused as `TooEarly`.
+8. A reading that's refused as `TooEarly` leaves no trace: totals, loads and heavy keys are those of
+   the same feed without it.
+9. The match day is as fast with `max_jump` as without it.
 
 ## Other rules
 - Each sender decides for itself which keys are heavy, from a sample of its readings since its last

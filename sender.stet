@@ -41,15 +41,15 @@ TooEarly is Shown {
 // Counts one reading. `add_all` is several times faster.
 pub fn Sender.add(edit self, reading: Reading) fails Late | TooEarly | Stopped
     uses Mailboxes, tasks {
-  // However wrong a tower's clock is, its reading can't carry the sender far from the others'.
-  claim if old @knows_time and @max_jump is some(limit) { @window <= old @window + limit }
+  // A bad clock can't move the sender far, and a reading that's too early leaves no trace.
+  claim if old @knows_time and (old @max_jump) is some(limit) { @window <= old @window + limit }
   claim if fails TooEarly(_) { identical(self, old self) }
 
   @add_all([reading])
 }
 
-// Counts the readings in order, and waits whenever the workers can't keep up. If one is late, those
-// before it have been counted and the rest haven't, and the sender can still be used.
+// Counts the readings in order, and waits whenever the workers can't keep up. If one is late or too
+// early, those before it have been counted and the rest haven't, and the sender can still be used.
 pub fn Sender.add_all(edit self, readings: [Reading]) fails Late | TooEarly | Stopped
     uses Mailboxes, tasks {
   // Each reading is taken once, for its own window, and one is late only if that has closed.
@@ -79,6 +79,10 @@ pub fn Sender.add_all(edit self, readings: [Reading]) fails Late | TooEarly | St
       and if early.position == 0 { identical(self, old self) }
   }
 
+  claim if fails Stopped(_) and old @knows_time {
+    any reached in 0..=readings.size { has_followed(self, old self, readings[..reached]) }
+  }
+
   claim @outlet.is_broken == (old @outlet.is_broken or fails Stopped)
 
   var position = 0
@@ -94,6 +98,7 @@ pub fn Sender.add_all(edit self, readings: [Reading]) fails Late | TooEarly | St
 
     time = readings[position].time
     if time < @window_start() { fail Late { time, position } }
+    if @is_too_early(time) { fail TooEarly { time, position } }
     @advance_to(time)
     spec before = self
     count = @router.route(readings[position..], @window_start(), @window_length)
@@ -109,11 +114,13 @@ pub fn Sender.add_all(edit self, readings: [Reading]) fails Late | TooEarly | St
 
 // Closes this sender's windows before the one that `time` is in, if they're still open. A window
 // waits for every sender, so one that has no readings for a while has to call this as time passes.
+// `max_jump` doesn't limit it, so it's also how a feed gets past a long silence.
 pub fn Sender.advance_to(edit self, time: Time) fails Stopped uses Mailboxes, tasks {
   claim if succeeds {
     has_taken(self, old self, []) and @window == max(old @window, time / @window_length)
   }
 
+  claim if fails { @window == old @window }
   claim @knows_time and @outlet.is_broken == (old @outlet.is_broken or fails)
 
   @knows_time = true
@@ -127,6 +134,10 @@ pub fn Sender.advance_to(edit self, time: Time) fails Stopped uses Mailboxes, ta
 pub fn Sender.heavy_keys(self) -> List<Int> { @router.heavy_keys() }
 
 fn Sender.window_start(self) -> Time { @window * @window_length }
+
+fn Sender.is_too_early(self, time: Time) -> Bool {
+  @knows_time and @max_jump is some(limit) and time / @window_length - @window > limit
+}
 
 fn Sender.close_through(edit self, window: Int) {
   claim if succeeds { has_taken(self, old self, []) and @has_sent_all() }
