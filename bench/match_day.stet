@@ -3,7 +3,7 @@
 //
 // Settings such as `minutes=20 towers=5000000` change the day. `Day` lists them.
 import cores
-import heavykeys { Mailboxes, Plan, Reading, Time, Window }
+import heavykeys { Mailboxes, Plan, Positive, Reading, Time, Window }
 import random
 
 const minute = 60_000
@@ -25,6 +25,7 @@ pub data Day {
   shift: Int = 0,
   // With none, a run only makes up one sender's readings, which shows what that costs.
   workers: Int = 4,
+  max_jump: Positive? = none,
 }
 
 data BadSetting { setting: Text }
@@ -41,6 +42,7 @@ fn Day.set(edit self, setting: Str) {
     "percent" => @percent = number
     "shift" => @shift = number
     "workers" => @workers = number
+    "max_jump" => @max_jump = Positive.of(number) else fail BadSetting { setting }
     else => fail BadSetting { setting }
   }
 }
@@ -129,7 +131,7 @@ fn Summary.text(self) -> Text {
 
 // Returns a line that sums up what was published.
 pub fn Day.run(self) -> Text {
-  plan = Plan { window_length: minute, senders: 2, workers: @workers }
+  plan = Plan { window_length: minute, senders: 2, workers: @workers, max_jump: @max_jump }
   with Report = Summary {}, Mailboxes = heavykeys.mailboxes(plan) {
     cores.each(plan.threads(), thread => {
       heavykeys.run_thread(
