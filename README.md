@@ -10,16 +10,37 @@ Add it with `stet add DIR acme/heavykeys`, and write `may use tasks` under its e
 package.stet. Your program starts the threads, so the package needs no other rights.
 
 ```stet
-import acme/heavykeys { Plan, Reading, Sender, Window }
+import acme/heavykeys { Late, Plan, Reading, Sender, Stopped, TooEarly, Window }
 import cores
 
 // Each sender's thread calls this once. `sender.index` says which one it is.
 fn feed(edit sender: Sender) {
-  sender.add_all([
+  add_skipping(edit sender, [
     Reading { time: 5, key: 17, value: 1200 },
+    Reading { time: 86_405, key: 23, value: 500 },  // This tower's clock is a day ahead.
     Reading { time: 9, key: 17, value: 300 + sender.index },
     Reading { time: 61, key: 4, value: 80 },
   ])
+}
+
+// Skips each reading that's refused, and goes on with the rest of the slice.
+fn add_skipping(edit sender: Sender, readings: [Reading]) {
+  var rest = readings
+  loop {
+    sender.add_all(rest) catch problem {
+      position = match problem {
+        Late(late) => late.position
+        TooEarly(early) => early.position
+        Stopped(stopped) => fail stopped
+      }
+
+      Log.line("skipped: {problem}")
+      rest = rest[position + 1..]
+      continue
+    }
+
+    return
+  }
 }
 
 // One thread calls this for each window that had readings, oldest first.
@@ -30,7 +51,7 @@ fn publish(window: Window) {
 }
 
 fn main() {
-  plan = Plan { window_length: 60, senders: 2, workers: 4 }
+  plan = Plan { window_length: 60, senders: 2, workers: 4, max_jump: 5 }
   with heavykeys.Mailboxes = heavykeys.mailboxes(plan) {
     cores.each(plan.threads(), thread => heavykeys.run_thread(thread, feed, publish))
   }
@@ -44,6 +65,7 @@ fn main() {
 - **Each sender's windows go forward.** Readings can come in any order within a window, and the
   first one from a later window closes it. One for a closed window fails with `Late`, which `feed`
   may catch.
+- **Set `max_jump`,** or one reading from a bad clock can make all the rest `Late`. See below.
 - **A window waits for every sender.** One that has nothing to send has to call
   `sender.advance_to(time)` as time passes, or the others will wait for it too.
 - **One `with` has to cover both `feed` and `run_thread`,** as it does above. A `feed` uses the
@@ -63,6 +85,22 @@ fn main() {
 | `batch_size` | 4,096 | The most readings that go to a worker at once |
 | `queue_size` | 16 | The most batches that queue for a thread |
 | `max_open_windows` | 8 | How many windows a thread can send ahead of the slowest of its kind |
+| `max_jump` | no limit | The most windows that one reading can move its sender on by |
+
+### Bad clocks
+A reading whose window is more than `max_jump` windows after its sender's current one fails with
+`TooEarly`. Like `Late`, that has the reading's `time` and its `position` in the slice. The readings
+before it have been counted and the rest haven't, and `feed` may catch it and carry on. The refused
+reading closes no window, and doesn't count toward a review. Each sender goes by its own window
+alone, and `advance_to` is never limited.
+
+Readings can't tell a bad clock from a long silence, so the rule has limits:
+- **A clock that's wrong by less than the limit still gets through.** If it's ahead, good readings
+  are `Late` until they catch up with its window.
+- **So does a bad first reading.** A sender doesn't know the time until it has taken a reading or
+  called `advance_to`, with any time, even 0. If you know the time, start by calling that.
+- **After a real silence, every reading is refused until the feed calls `advance_to`.** The example
+  would skip them all, so a feed that can go quiet has to call that, with a time that it trusts.
 
 ## The demo
 `stet build demo/main.stet -o tmp/demo && tmp/demo` simulates a match day, without spreading and
@@ -76,7 +114,8 @@ then with it. This is its fifth minute both ways:
 `stet build bench/match_day.stet -o tmp/match_day && tmp/match_day` runs a carrier's match day: 360
 million readings from 100,000 towers, with two senders and four workers. On a shared four-core
 machine, where runs differ by a third or more, it takes about 1 s and 31 MB. That's with AVX-512,
-and it takes about 1.6 s with only AVX2.
+and it takes about 1.6 s with only AVX2. It's as fast with a limit on jumps, which you can set with
+`tmp/match_day max_jump=5`.
 
 The stage is at its fastest when:
 - **Values are from 0 to 65,535,** as packets' sizes are.
@@ -108,6 +147,9 @@ so they don't rule out a panic, a hang or a needless `Stopped`.
 - A sender takes each reading once, for the window that its time is in, and has sent all of a
   window's readings by the time that it moves on. It calls a reading `Late` only if an earlier
   reading or `advance_to` has moved it past that window, and has then taken just those before it.
+- No reading moves a sender that knows the time on by more than `max_jump` windows, and only one
+  that would is refused as `TooEarly`. The sender has then taken just the readings before it, and is
+  in the window that they led to. If it was first in its slice, the sender hasn't changed at all.
 - A worker adds each batch to its window's totals exactly, and changes no other window's. That holds
   as keys get cells, cells fill up, and the directory that finds them is rebuilt or dropped. Its
   report on a window has just those totals.
@@ -151,6 +193,8 @@ These would be bugs in the stage, and each is a panic:
   ones that reach the fast paths, and on up to 256 real threads.
 - **Stopping and waiting:** that a failure, a panic or a cancel is reported and stops every thread,
   that a `feed` with another stage's mailboxes loses nothing silently, and that nothing deadlocks.
+- **That a `TooEarly` in the middle of a slice leaves no trace** in loads, heavy keys or which
+  windows have closed, and that a new sender doesn't know the time.
 - **That memory stays level.** A simulated test counts the spare batches, and
   test/steady_memory.stet compares the peak memory of short and long days.
 - **How well it balances:** that the samples are a fair draw from the readings, how many candidates
