@@ -62,26 +62,31 @@ fn main() {
 60: tower 4, 2 packets, 160 bytes
 ```
 
-- **Each sender's windows go forward.** Readings can come in any order within a window, and the
-  first one from a later window closes it. One for a closed window fails with `Late`, which `feed`
-  may catch.
+- **Each sender's windows go forward,** by the readings' times and not by the clock. Readings can
+  come in any order within a window, and the first one from a later window closes it. One for a
+  closed window fails with `Late`, which `feed` may catch.
 - **Set `max_jump`,** or one reading from a bad clock can make all the rest `Late`. See below.
-- **A window waits for every sender.** One that has nothing to send has to call
-  `sender.advance_to(time)` as time passes, or the others will wait for it too.
+- **A window waits for every sender,** for as long as it takes. One that has nothing to send has to
+  call `sender.advance_to(time)` as time passes, or the others will wait for it too.
 - **One `with` has to cover both `feed` and `run_thread`,** as it does above. A `feed` uses the
   mailboxes from where you write or name it, and it's a panic if it sends with another stage's.
 - **The first failure stops every thread,** and is the one that's reported. A cancel or a deadline
   is reported as `Stopped`. The windows that were published by then are complete, though a cancel
   may have cut short the call of `publish` that was under way.
+- **"Least loaded" is by the sender's own count** of what it has sent, so that loads repeat. Senders
+  with only a batch or so in each window tend to pick the same worker, and a lower `batch_size`
+  cures that. With 16 senders of 5,000 readings a window, 70% of them one tower's, the busiest of
+  four workers had 71% of a window on average. With a `batch_size` of 256 it had 25%.
+- **Keys are trusted.** Ones that are chosen to collide are counted exactly, but slowly.
 - To see the spreading, look at a window's `loads` and `duplicated_rows`, or `sender.heavy_keys()`.
 
 | In `Plan` | Default | Meaning |
 |-|-|-|
 | `window_length` | | In the unit of your times, which can't be negative |
 | `senders`, `workers`, `mergers` | 1, 4, 1 | Threads of each kind, up to 255 in all |
-| `heavy_per_mille` | 50 | A key is heavy above this many thousandths of a sender's readings, and has cooled at half of that. With many workers, set it to about `200 / workers` |
+| `heavy_per_mille` | 50 | A key is heavy above this many thousandths of one sender's readings, and has cooled at half of that. Senders don't pool their counts. With many workers, set it to about `200 / workers` |
 | `max_spread` | all | The most workers that hold one key. 1 turns spreading off |
-| `review_every` | 65,536 | A sender decides what's heavy after each run of this many readings, so lower it for light traffic |
+| `review_every` | 65,536 | A sender decides what's heavy after each run of this many readings, however long that takes, so lower it for light traffic |
 | `batch_size` | 4,096 | The most readings that go to a worker at once |
 | `queue_size` | 16 | The most batches that queue for a thread |
 | `max_open_windows` | 8 | How many windows a thread can send ahead of the slowest of its kind |
