@@ -94,7 +94,6 @@ pub fn Sender.add_all(edit self, readings: [Reading]) fails Late | TooEarly | St
     // A pass may move on to a reading's window, and leave the reading itself to the next pass.
     invariant position <= reached <= min(position + 1, readings.size)
     invariant has_followed(self, old self, readings[..reached])
-    invariant if reached == 0 { identical(self, old self) }
 
     time = readings[position].time
     if time < @window_start() { fail Late { time, position } }
@@ -105,6 +104,8 @@ pub fn Sender.add_all(edit self, readings: [Reading]) fails Late | TooEarly | St
     spec routed = readings[position..][..count]
     proof all_in_one_window(routed, @window_length, @window)
     prove has_taken(self, before, routed)
+
+    // With this pass, the readings that have been taken reach to the new position.
     prove readings[..position + count] == readings[..position] + routed
     spec reached = position + max(count, 1)
     position += count

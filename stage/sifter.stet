@@ -97,9 +97,11 @@ pub simd fn Sifter.sift(
   while at + group <= readings.size and count <= limit and at - count <= top_limit {
     invariant count <= at <= readings.size and are_within(readings[..at], start, length)
 
-    // The readings so far are split between the front of `keys` and the back of `top_values`.
+    // The readings so far are split in two. The other keys' are at the front of `keys`.
     invariant paired(@keys[..count], @values[..count])
       == without_key(as_entries(readings[..at]), top_key)
+
+    // The top key's are at the back of `top_values`.
     invariant has_top(
       @top_values[block_size + group - (at - count)..],
       as_entries(readings[..at]),

@@ -113,6 +113,8 @@ fn count_until_overfull(
   var size = in_use
   for at, key in keys {
     invariant 0 <= size < counters.size - 1 and are_positive(counters, size)
+
+    // Each key so far has added one to some counter.
     invariant all_counts(counters, size) == all_counts(old counters, in_use) + at
 
     slot = find_slot(counters, slots, key)
