@@ -79,7 +79,7 @@ pub fn Sender.add_all(edit self, readings: [Reading]) fails Late | TooEarly | St
       and if early.position == 0 { identical(self, old self) }
   }
 
-  claim if fails Stopped(_) and old @knows_time {
+  claim if fails Stopped(_) and (old @knows_time or @window != old @window) {
     any reached in 0..=readings.size { has_followed(self, old self, readings[..reached]) }
   }
 
