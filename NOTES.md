@@ -13,11 +13,20 @@ None.
 5. If the stage is stopped or something fails, the caller is told, and no incomplete window is
    published.
 6. A slow thread makes the others wait. It doesn't make memory grow without limit, or hang them.
-7. No reading moves a sender that knows the time on by more than `max_jump` windows, and one within
-   the limit is never refused as `TooEarly`.
+7. No reading moves a sender that knows the time on by more than `max_jump` windows from that of its
+   latest time, and one within the limit is never refused as `TooEarly`.
 8. A reading that's refused as `TooEarly` leaves no trace: totals, loads and heavy keys are those of
    the same feed without it.
 9. The match day is as fast with `max_jump` as without it.
+10. A sender closes a window just when its latest time is `grace` past that window's end, or its
+    `feed` returns. A reading is `Late` just when its window has closed, so one that's no more than
+    `grace` behind never is.
+11. A straggler is counted once, in its own window. It counts toward a review when it's taken, and
+    is spread if its key is heavy then.
+12. No grace makes the stage hang, publish a window that a sender could still add to, or take more
+    memory for more readings of the same windows and keys.
+13. With each reading up to two seconds behind and a grace of two seconds, the match day takes at
+    most half as long again as it does in order.
 
 ## Other rules
 - A sender judges shares from a sample of its readings since its last review. So a key near the
@@ -27,6 +36,8 @@ None.
 - The same readings and plan always give the same totals and loads, however the threads are timed.
 - A thread that's more than two windows ahead of the slowest of its kind can fill only a quarter of
   `queue_size`, rounded up, before it waits for the queue to be emptied.
+- For that rule and for `max_open_windows`, a sender gets `grace / window_length` more windows,
+  rounded up, since that's the most that a grace keeps open.
 - Once a sender has failed with `Stopped`, it closes no more windows, even if `feed` catches that.
 - A cancel or a deadline during the last call of `publish` is reported as `Stopped`, even if that
   call did all of its work.
