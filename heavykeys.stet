@@ -9,7 +9,7 @@ import sorted { SortedMap }
 import tasks
 import ./stage/batch { Batch, Entry, Spares }
 import ./stage/exact { Totals, total }
-import ./stage/inbox { Delivery, Inbox, Parcel, last_window, no_window }
+import ./stage/inbox { Delivery, Inbox, Parcel, WindowCount, last_window, no_window }
 import ./stage/ledger { Ledger, Report }
 import ./stage/partial { Partial, in_partials }
 import ./stage/plan as plans { first_merger, first_worker, publisher }

@@ -24,6 +24,14 @@ test "parcels from two threads all arrive through a small mailbox, before their 
   })
 }
 
+test "an outlet with a grace leaves that many windows open behind the one that it sends" {
+  with Mailboxes = mailboxes(Plan { window_length: 1, workers: 1 }) {
+    var outlet = Outlet.new(0, 1, 1, grace_windows: 2)
+    for window in [5, 3, 4] { outlet.send(0, window, :readings(Batch.new(none))) }
+    expect Mailboxes.collect(1)?.closed_through == 2
+  }
+}
+
 test "a window finds each key's row, and none for the keys around them" {
   rows = [2, 4].map(key => Row { key, count: 1, sum: 0, min: 0, max: 0 })
   window = Window { start: 0, rows, loads: [2], duplicated_rows: 0 }

@@ -138,6 +138,8 @@ fn fail_if_stopped(thread: Int) fails Stopped {
 type Outlet {
   source: Size,
   targets: List<Address>,
+  // How many windows the thread may keep open behind its newest.
+  grace_windows: WindowCount,
   marked_through: Int = no_window,
   // Once a call has failed, every later one does, in case `feed` catches that and carries on.
   // It's set during each step that can fail, and cleared if that succeeds.
@@ -148,14 +150,20 @@ type Outlet {
 
 spec data Sent { target: Int, window: Int, contents: Contents }
 
-fn Outlet.new(source: Size, first_target: Int, target_count: Size) -> Outlet {
+fn Outlet.new(
+  source: Size,
+  first_target: Int,
+  target_count: Size,
+  grace_windows: WindowCount = 0,
+) -> Outlet {
   Outlet {
     source,
+    grace_windows,
     targets: List.filled_by(target_count, index => Mailboxes.address_of(first_target + index)),
   }
 }
 
-// Windows have to be sent in order.
+// No window can be sent after one that's more than `grace_windows` later.
 fn Outlet.send(edit self, target: Int, window: Int, take contents: Contents) fails Stopped {
   claim @is_broken == fails and if old @is_broken { fails and Mailboxes.offer never called }
   claim identical(
@@ -168,7 +176,7 @@ fn Outlet.send(edit self, target: Int, window: Int, take contents: Contents) fai
   )
 
   // Every target has to hear this before a wait, or two sources could each wait for the other.
-  @mark(window - 1)
+  @mark(window - 1 - @grace_windows)
 
   address = @targets[target]
   thread = address.checked_thread()

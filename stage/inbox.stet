@@ -11,6 +11,8 @@ pub const last_window = Int.max_value()
 // the queue, which lets the others catch up if they're only short of turns on a core.
 const windows_at_full_speed = 2
 
+pub type WindowCount = Int where it >= 0
+
 pub data Parcel<T: Owned> { source: Size, window: Int, contents: T } where window >= 0
 
 // With these parcels, the receiver has all that it will ever get for windows to `closed_through`.
@@ -19,6 +21,8 @@ pub data Delivery<T: Owned> { parcels: List<Parcel<T>>, closed_through: Int }
 pub type Inbox<T: Owned> {
   capacity: Positive,
   max_open_windows: Positive,
+  // How many windows a source may keep open behind its newest. They don't count as being ahead.
+  grace_windows: WindowCount,
   markers: List<Int>,
   parcels: List<Parcel<T>> = [],
   pub readonly closed_through: Int = no_window,
@@ -31,8 +35,13 @@ pub type Inbox<T: Owned> {
   claim every parcel in @parcels { parcel.window > @delivered_through }
   claim @parcels.size <= @capacity
 
-pub fn Inbox.new(sources: Size, capacity: Positive, max_open_windows: Positive) -> Inbox<T> {
-  Inbox { capacity, max_open_windows, markers: List.filled(sources, no_window) }
+pub fn Inbox.new(
+  sources: Size,
+  capacity: Positive,
+  max_open_windows: Positive,
+  grace_windows: WindowCount = 0,
+) -> Inbox<T> {
+  Inbox { capacity, max_open_windows, grace_windows, markers: List.filled(sources, no_window) }
 }
 
 // Adds a parcel, or hands it back if its source has to wait. That's when the inbox is full, or the
@@ -40,26 +49,32 @@ pub fn Inbox.new(sources: Size, capacity: Positive, max_open_windows: Positive) 
 pub fn Inbox.offer(edit self, take parcel: Parcel<T>) -> Parcel<T>? {
   require parcel.source < @markers.size, parcel.window > @markers[parcel.source]
 
-  // A parcel is either queued or handed back, and an empty inbox always takes the next window's.
+  // A parcel is either queued or handed back, and an empty inbox always takes the slowest source's.
   claim if result is none {
     identical(@parcels, old @parcels + [old parcel])
   } else {
     identical(result, some(old parcel)) and identical(@parcels, old @parcels)
   }
 
-  claim if (old @parcels).is_empty() and (old parcel).window == @closed_through + 1 {
+  claim if (old @parcels).is_empty()
+      and (old parcel).window <= @closed_through + 1 + @grace_windows {
     result is none
   }
 
-  claim if result is none { (old parcel).window <= @closed_through + @max_open_windows }
+  claim if result is none {
+    (old parcel).window <= @closed_through + @grace_windows + @max_open_windows
+  }
+
   claim @markers == old @markers and @delivered_through == old @delivered_through
 
-  is_well_ahead = parcel.window - windows_at_full_speed > @closed_through
+  // In this order, the subtractions can't overflow.
+  lead = parcel.window - 1 - @closed_through - @grace_windows
+  is_well_ahead = lead >= windows_at_full_speed
   if @parcels.size >= if is_well_ahead { @capacity.ceil_div(4) } else { @capacity } {
     return parcel
   }
 
-  if parcel.window - @max_open_windows > @closed_through { return parcel }
+  if lead >= @max_open_windows { return parcel }
   @parcels.push(parcel)
   none
 }

@@ -44,3 +44,16 @@ test "a source that's too far ahead waits for the slowest" {
   inbox.mark(1, 0)
   expect inbox.offer(parcel(0, 2)) is none
 }
+
+test "the windows that a grace keeps open don't count as being ahead" {
+  var inbox = Inbox<Int>.new(2, 4, 3, grace_windows: 10)
+  expect inbox.offer(parcel(0, 13)) == parcel(0, 13)
+  expect inbox.offer(parcel(0, 12)) is none
+  expect inbox.offer(parcel(0, 12)) == parcel(0, 12)
+  for window in [11, 0, 5] { expect inbox.offer(parcel(0, window)) is none }
+}
+
+test "the longest grace lets the last window in while the first is open" {
+  var inbox = Inbox<Int>.new(1, 2, each(1, Int.max_value()), grace_windows: Int.max_value())
+  for window in [last_window, 0] { expect inbox.offer(parcel(0, window)) is none }
+}
