@@ -99,11 +99,8 @@ pub fn Sender.add_all(edit self, readings: [Reading]) fails Late | TooEarly | St
     if time < @window_start() { fail Late { time, position } }
     if @is_too_early(time) { fail TooEarly { time, position } }
     @advance_to(time)
-    spec before = self
-    count = @router.route(readings[position..], @window_start(), @window_length)
+    count = @take_some(readings[position..])
     spec routed = readings[position..][..count]
-    proof all_in_one_window(routed, @window_length, @window)
-    prove has_taken(self, before, routed)
 
     // With this pass, the readings that have been taken reach to the new position.
     prove readings[..position + count] == readings[..position] + routed
@@ -111,6 +108,28 @@ pub fn Sender.add_all(edit self, readings: [Reading]) fails Late | TooEarly | St
     position += count
     @send_batches()
   }
+}
+
+// Takes readings from the front, as long as they don't move the sender on, and returns how many.
+inline fn Sender.take_some(edit self, readings: [Reading]) -> Size {
+  claim result <= readings.size and has_taken(self, old self, readings[..result])
+  claim reading.are_within(readings[..result], @window_start(), @window_length)
+
+  // What's heavy is decided again after each run of `review_every` readings.
+  claim result <= (old @router).until_review()
+  claim @router.until_review()
+    == if result < (old @router).until_review() {
+      (old @router).until_review() - result
+    } else {
+      @router.plan.review_every
+    }
+
+  before_review = readings.first_items(@router.until_review())
+  count = @router.route(before_review, @window_start(), @window_length)
+  proof all_in_one_window(readings[..count], @window_length, @window)
+  @router.observe(readings[..count])
+  if @router.until_review() == 0 { @router.review() }
+  count
 }
 
 // Closes this sender's windows before the one that `time` is in, if they're still open. A window

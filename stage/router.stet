@@ -144,28 +144,28 @@ pub fn Router.route(edit self, readings: [Reading], start: Time, length: Int) ->
   claim result <= readings.size and are_within(readings[..result], start, length)
   claim has_taken(self, old self, as_entries(readings[..result])) and @has_room()
 
-  // What's heavy is decided again after each run of `review_every` readings.
-  claim result <= old @spotter.until_review
-  claim @spotter.until_review
-    == if result < old @spotter.until_review {
-      old @spotter.until_review - result
-    } else {
-      @plan.review_every
-    }
-
-  before_review = readings.first_items(@spotter.until_review)
-  can_sift = before_review.size >= sifter.group and @lanes.size <= sifter.max_lanes
-  var taken = if can_sift { @route_block(before_review, start, length) } else { 0 }
+  can_sift = readings.size >= sifter.group and @lanes.size <= sifter.max_lanes
+  var taken = if can_sift { @route_block(readings, start, length) } else { 0 }
   if taken == 0 {
-    run = if can_sift { before_review.first_items(plain_run) } else { before_review }
+    run = if can_sift { readings.first_items(plain_run) } else { readings }
     taken = @route_each(run, start, length)
     prove run[..taken] == readings[..taken]
   }
 
   prove has_taken(self, old self, as_entries(readings[..taken]))
-  @spotter.observe(taken, at => readings[at].key)
-  if @spotter.until_review == 0 { @review() }
   taken
+}
+
+// How many more readings can be observed before it's time to call `review`.
+pub fn Router.until_review(self) -> Int { @spotter.until_review }
+
+// Counts these readings toward the next review.
+pub fn Router.observe(edit self, readings: [Reading]) {
+  require readings.size <= @until_review()
+
+  claim @until_review() == (old self).until_review() - readings.size
+
+  @spotter.observe(readings.size, at => readings[at].key)
 }
 
 // Takes readings one at a time, up to the first that fills a batch.
@@ -472,11 +472,11 @@ fn least_loaded(candidates: Candidates, loads: [Int]) -> Int {
 }
 
 // Empties the heavy keys' lanes, and makes new ones for the keys that are heavy now.
-fn Router.review(edit self) {
+pub fn Router.review(edit self) {
   proved require @has_room()
 
   claim holds_the_same(self, old self) and @has_room()
-  claim @spotter.until_review == @plan.review_every
+  claim @until_review() == @plan.review_every
 
   workers = @plan.workers
   for lane in workers..@lanes.size {

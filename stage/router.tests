@@ -17,7 +17,12 @@ fn Router.batches_for(edit self, keys: [Int]) -> List<PlainBatch> {
 fn Router.route_all(edit self, readings: [Reading], slice_size: Int) -> List<PlainBatch> {
   for slice in readings.chunks(slice_size) {
     var at = 0
-    while at < slice.size { at += @route(slice[at..], 0, 1) }
+    while at < slice.size {
+      count = @route(slice[at..].first_items(@until_review()), 0, 1)
+      @observe(slice[at..at + count])
+      if @until_review() == 0 { @review() }
+      at += count
+    }
   }
 
   @flush()
