@@ -49,10 +49,13 @@ pub fn mailboxes(plan: Plan) -> List<Mailbox> uses tasks {
   layers = [plan.senders, plan.workers, plan.mergers, 1]
   for layer, threads in layers {
     sources = if layer == 0 { 0 } else { layers[layer - 1] }
+
+    // Only senders have a grace. Workers and mergers send their windows in order.
+    kept_open = if layer == 1 { grace_windows(plan) } else { 0 }
     for _ in 0..threads {
       all.push(Mailbox {
         plan,
-        inbox: Inbox.new(sources, plan.queue_size, plan.max_open_windows),
+        inbox: Inbox.new(sources, plan.queue_size, plan.max_open_windows, kept_open),
         address: Address {
           thread: all.size,
           has_mail: tasks.Notify.new(),
@@ -166,6 +169,10 @@ fn Outlet.new(
 // No window can be sent after one that's more than `grace_windows` later.
 fn Outlet.send(edit self, target: Int, window: Int, take contents: Contents) fails Stopped {
   claim @is_broken == fails and if old @is_broken { fails and Mailboxes.offer never called }
+  claim if succeeds {
+    @marked_through == max(old @marked_through, window - 1 - @grace_windows)
+  }
+
   claim identical(
     @sent,
     if succeeds {
@@ -197,6 +204,7 @@ fn Outlet.send(edit self, target: Int, window: Int, take contents: Contents) fai
 fn Outlet.mark(edit self, through: Int) fails Stopped {
   claim @is_broken == fails and if old @is_broken { fails and Mailboxes.mark never called }
   claim before Mailboxes.mark(_, source, marker) { source == old @source and marker == through }
+  claim if succeeds { @marked_through == max(old @marked_through, through) }
 
   // A marker vouches that its windows are complete. A canceled `feed` may have returned early.
   if tasks.is_canceled() { @is_broken = true }

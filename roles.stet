@@ -22,13 +22,14 @@ fn run_sender<E>(plan: Plan, index: Size, feed: fn(edit Sender) fails E | Stoppe
   var sender = Sender {
     index,
     window_length: plan.window_length,
+    grace: plan.grace,
     max_jump: plan.max_jump,
     router: Router.new(plan, index),
-    outlet: Outlet.new(index, first_worker(plan), plan.workers),
+    outlet: Outlet.new(index, first_worker(plan), plan.workers, grace_windows(plan)),
   }
 
   feed(edit sender)
-  sender.close_through(last_window)
+  sender.finish()
 }
 
 // Totals batches, and sends each window's partial totals to that window's merger when it closes. A

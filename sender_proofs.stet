@@ -5,10 +5,16 @@ spec fn is_allowed(sent: Sent, plan: Plan) -> Bool {
   sent.contents is :readings(batch) and router.is_allowed(batch, sent.target, plan)
 }
 
+// The rule for closing a window, as the README gives it.
+spec fn Sender.has_closed(self, window: Int) -> Bool {
+  @latest >= window * @window_length + @window_length + @grace
+}
+
 // How many times a reading has been sent for a window, or is waiting to be.
 spec fn Sender.taken(self, window: Int, entry: Entry) -> Int {
   waiting = @router.held(entry, false) + @router.held(entry, true)
   @outlet.sent.sum(sent => in_parcel(sent, window, entry))
+    + count_in_window(@stragglers, @window_length, window, entry)
     + if window == @window { waiting } else { 0 }
 }
 
@@ -33,14 +39,15 @@ spec fn has_taken(after: Sender, before: Sender, readings: [Reading]) -> Bool {
 
 // Whether `after` is where these readings lead from `before`, with none of them jumping too far.
 spec fn has_followed(after: Sender, before: Sender, readings: [Reading]) -> Bool {
-  after.window == window_after(before, readings)
+  after.latest == latest_after(before, readings)
     and after.knows_time == (before.knows_time or not readings.is_empty())
     and every at in 0..readings.size { not jumps_too_far(before, readings, at) }
 }
 
-// The window that a sender is in once it has taken these readings.
-spec fn window_after(before: Sender, readings: [Reading]) -> Int {
-  if readings.last() is some(last) { last.time / before.window_length } else { before.window }
+// A sender's latest time once it has taken these readings.
+spec fn latest_after(before: Sender, readings: [Reading]) -> Int {
+  last = readings.last() else return before.latest
+  max(latest_after(before, readings[..readings.size - 1]), last.time)
 }
 
 // Whether the reading at `at` is over the limit, for a sender that has taken those before it.
@@ -48,7 +55,8 @@ spec fn jumps_too_far(before: Sender, readings: [Reading], at: Int) -> Bool {
   limit = before.max_jump else return false
   reading = readings.get(at) else return false
   (before.knows_time or at > 0)
-    and reading.time / before.window_length > window_after(before, readings[..at]) + limit
+    and reading.time / before.window_length
+      > latest_after(before, readings[..at]) / before.window_length + limit
 }
 
 spec fn count_in_window(readings: [Reading], length: Positive, window: Int, entry: Entry) -> Int {

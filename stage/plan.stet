@@ -1,4 +1,5 @@
 // The settings that all of a stage's threads share.
+import ./reading { Time }
 
 // This is the most that `cores.each` starts.
 const max_threads = 256
@@ -25,13 +26,19 @@ pub data Plan {
   // The most batches or partial totals that queue for a thread before their sources have to wait.
   queue_size: Positive = 16,
   // A thread waits instead of getting this many windows ahead of the slowest one of its kind.
+  // The windows that `grace` keeps open don't count.
   max_open_windows: Positive = 8,
   // The most windows that one reading can move its sender on by. With none, there's no limit.
   max_jump: Positive? = none,
+  // How long after a window's end a sender still takes readings for it, in the unit of their times.
+  grace: Time = 0,
 } where senders + workers + mergers < max_threads
 
 // Returns how many threads to start. That's one more than the plan lists, for the publisher.
 pub fn Plan.threads(self) -> Int { publisher(self) + 1 }
+
+// The most windows that a sender has open behind the one that its latest time is in.
+pub fn grace_windows(plan: Plan) -> Int { plan.grace.ceil_div(plan.window_length) }
 
 // Threads are numbered in the order that data flows: senders, workers, mergers and the publisher.
 pub fn first_worker(plan: Plan) -> Int { plan.senders }
