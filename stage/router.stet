@@ -138,7 +138,7 @@ pub fn Router.new(plan: Plan, seed: Int) -> Router {
 
 // Takes readings from the front, and returns how many. It stops before one that's outside the
 // window of that `start` and `length`, and may stop sooner, so that few batches are ever waiting.
-pub fn Router.route(edit self, readings: [Reading], start: Time, length: Int) -> Size {
+pub inline fn Router.route(edit self, readings: [Reading], start: Time, length: Int) -> Size {
   proved require @has_room()
 
   claim result <= readings.size and are_within(readings[..result], start, length)
@@ -362,7 +362,7 @@ pub fn Router.next_shipment(edit self) -> Shipment? {
 pub fn Router.heavy_keys(self) -> List<Int> { @spotter.heavy.keys().sorted() }
 
 // Takes readings one at a time, until a lane is full. Returns how many, and that lane, if any.
-fn fill_lanes(
+inline fn fill_lanes(
   edit lanes: [Lane],
   lane_map: LaneMap,
   heavy: ProofOnly<Map<Int, Int>>,
