@@ -26,6 +26,9 @@ pub data Day {
   // With none, a run only makes up one sender's readings, which shows what that costs.
   workers: Int = 4,
   max_jump: Positive? = none,
+  // Each reading comes up to this many milliseconds after its time.
+  delay: Int = 0,
+  grace: Time = 0,
 }
 
 data BadSetting { setting: Text }
@@ -43,6 +46,8 @@ fn Day.set(edit self, setting: Str) {
     "shift" => @shift = number
     "workers" => @workers = number
     "max_jump" => @max_jump = Positive.of(number) else fail BadSetting { setting }
+    "delay" => @delay = number
+    "grace" => @grace = Time.of(number) else fail BadSetting { setting }
     else => fail BadSetting { setting }
   }
 }
@@ -68,6 +73,7 @@ simd fn Day.make_up(self, edit readings: [Reading], edit seeds: [u64; 8], time: 
   stadium = u64(@stadium_in_65536(number))
   (towers, first_tower) = (u32(@towers), u64(2 + number * @turnover))
   shift = @shift & 63
+  delays = u32(min(@delay, time) + 1)
   var state = seeds, keys = [0; group], values = [0; group]
   for at in 0..readings.size - group + 1 by group {
     for from in 0..group by 8 {
@@ -84,7 +90,13 @@ simd fn Day.make_up(self, edit readings: [Reading], edit seeds: [u64; 8], time: 
     }
 
     for k in 0..group {
-      readings[at + k] = Reading { time, key: keys[k], value: values[k] }
+      // The key and the value are random, and so will do to draw a delay from.
+      delay = times(times(u64.wrap(keys[k] ^ values[k]), 0x9e37_79b1), delays) >> 32
+      readings[at + k] = Reading {
+        time: max(time -% Int.wrap(delay), 0),
+        key: keys[k],
+        value: values[k],
+      }
     }
   }
 
@@ -131,7 +143,14 @@ fn Summary.text(self) -> Text {
 
 // Returns a line that sums up what was published.
 pub fn Day.run(self) -> Text {
-  plan = Plan { window_length: minute, senders: 2, workers: @workers, max_jump: @max_jump }
+  plan = Plan {
+    window_length: minute,
+    senders: 2,
+    workers: @workers,
+    max_jump: @max_jump,
+    grace: @grace,
+  }
+
   with Report = Summary {}, Mailboxes = heavykeys.mailboxes(plan) {
     cores.each(plan.threads(), thread => {
       heavykeys.run_thread(

@@ -14,6 +14,7 @@ fn main() {
   whole_day = "180 windows, 17868365 rows, 360000000 readings, checksum f16cfb7eec7f3f54"
   check(Day {}, whole_day)
   check(Day { max_jump: 1 }, whole_day)
+  check(Day { grace: 2000 }, whole_day)
   check(
     Day { minutes: 4, shift: 6 },
     "4 windows, 399548 rows, 8000000 readings, checksum 2ea2af684e977aea",

@@ -10,6 +10,7 @@ const days = [
   Day { minutes: 100, readings: 30_000, towers: 10_000 },
   Day { minutes: 100, readings: 20_000, towers: 10_000, turnover: 5000 },
   Day { minutes: 50, readings: 20_000, towers: 10_000, shift: 6 },
+  Day { minutes: 50, readings: 20_000, towers: 10_000, delay: 150_000, grace: 150_000 },
 ]
 
 data Grew { from_megabytes: Int, to_megabytes: Int }
