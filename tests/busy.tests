@@ -23,15 +23,18 @@ fn any_plan(edit rng: random.Rng) -> Plan {
     batch_size: [20, 100, 600][rng.below(3)],
     queue_size: [1, 4][rng.below(2)],
     max_open_windows: [1, 3, 20][rng.below(3)],
+    grace: [0, 0, 40, 400][rng.below(4)],
   }
 }
 
 // The stadium is full for a while, which differs by sender. Some towers are far busier than
-// others, new ones turn up all day, and now and then a value needs more than 16 bits.
-fn any_feed(edit rng: random.Rng) -> List<Reading> {
+// others, new ones turn up all day, and now and then a value needs more than 16 bits. A few
+// readings, or all of them, are up to `delay` behind.
+fn any_feed(edit rng: random.Rng, delay: Int) -> List<Reading> {
   (kick_off, percent) = (rng.below(2000), rng.between(10, 80))
+  delay_gap = [1, 30][rng.below(2)]
   List.filled_by(readings_per_sender, time => Reading {
-    time,
+    time: if rng.below(delay_gap) == 0 { max(time - rng.between(0, delay), 0) } else { time },
     key: if 0 <= time - kick_off < 1000 and rng.below(100) < percent {
       stadium
     } else {
@@ -54,7 +57,7 @@ test "a busy stage gives the plain totals, and the same loads, in any order of t
 ) {
   var rng = random.new(seed)
   plan = any_plan(edit rng)
-  feeds = [any_feed(edit rng), any_feed(edit rng)]
+  feeds = [any_feed(edit rng, plan.grace), any_feed(edit rng, plan.grace)]
   slice_size = [50, 1000, readings_per_sender][rng.below(3)]
   simulate(only: [], () => run_feeds(plan, feeds, slice_size))
 

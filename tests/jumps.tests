@@ -61,20 +61,21 @@ data Verdict { taken: List<Reading> = [], refusals: List<Refusal> = [] }
 
 // What one sender should make of these calls, going by README.md's rules a reading at a time.
 fn plain_verdict(rules: Plan, calls: [Call]) -> Verdict {
-  var verdict = Verdict {}, current: Int? = none
+  var verdict = Verdict {}, latest: Int? = none
   for call in calls {
     match call {
-      :advance(time) => current = max(current else 0, time / rules.window_length)
+      :advance(time) => latest = max(latest else 0, time)
       :add(readings) => for reading in readings {
         window = reading.time / rules.window_length
-        jump = window - (current else window)
-        if jump < 0 {
+        jump = window - (latest else reading.time) / rules.window_length
+        closes_at = i128(window * rules.window_length) + rules.window_length + rules.grace
+        if (latest else 0) >= closes_at {
           verdict.refusals.push(:late(reading.time))
         } else if rules.max_jump is some(limit) and jump > limit {
           verdict.refusals.push(:too_early(reading.time))
         } else {
           verdict.taken.push(reading)
-          current = window
+          latest = max(latest else 0, reading.time)
         }
       }
     }
@@ -107,10 +108,23 @@ fn Step.call(self) -> Call {
 test "whatever the clocks say, each sender refuses just what the plain rules do" (
   length: Few,
   max_jump: Few?,
+  grace: Stamp?,
+  room: Few?,
   first: List<Step>,
   second: List<Step>,
 ) {
-  rules = Plan { window_length: length, senders: 2, workers: 2, max_jump }
+  var rules = Plan {
+    window_length: length,
+    senders: 2,
+    workers: 2,
+    max_jump,
+    grace: grace?.time() else 0,
+  }
+
+  if room is some(size) {
+    rules = Plan { ..rules, batch_size: size, queue_size: size, max_open_windows: size }
+  }
+
   feeds = [first, second].map(steps => steps.map(step => step.call()))
   verdicts = feeds.map(calls => plain_verdict(rules, calls))
   with Mailboxes = mailboxes(rules) {
@@ -125,13 +139,14 @@ test "whatever the clocks say, each sender refuses just what the plain rules do"
 const bad_tower = 99
 
 // Six windows, with a new heavy key in each, and bad clocks from just over the limit to far beyond.
-fn busy_feed(edit rng: random.Rng) -> List<Reading> {
+// The good readings are up to `delay` behind.
+fn busy_feed(edit rng: random.Rng, delay: Int) -> List<Reading> {
   bad_gap = [3, 40, 500][rng.below(3)]
   List.filled_by(1800, at => if at > 0 and rng.below(bad_gap) == 0 {
     Reading { time: at / 5 + (360 << rng.below(50)), key: bad_tower, value: 1 }
   } else {
     key = if rng.below(2) == 0 { at / 300 } else { rng.below(50) }
-    Reading { time: at / 5, key, value: rng.below(1500) }
+    Reading { time: max(at / 5 - rng.between(0, delay), 0), key, value: rng.below(1500) }
   })
 }
 
@@ -142,9 +157,11 @@ test "totals, loads and heavy keys are those of the same feed without its bad cl
     heavy_per_mille: 200,
     review_every: [7, 100][rng.below(2)],
     batch_size: [3, 50][rng.below(2)],
+    grace: [0, 0, 20, 100][rng.below(4)],
   }
 
-  slices = busy_feed(edit rng).chunks([5, 150, 1800][rng.below(3)]).map(slice => copy slice)
+  slices =
+    busy_feed(edit rng, busy.grace).chunks([5, 150, 1800][rng.below(3)]).map(slice => copy slice)
   good = slices.map(slice => slice.filter(reading => reading.key != bad_tower))
   expect outcome(busy, slices) == outcome(Plan { ..busy, max_jump: none }, good)
 }

@@ -41,6 +41,73 @@ test "a window waits for a quiet sender, and is published as soon as that one mo
   expect published_totals().size == 100
 }
 
+test "the windows that a grace keeps open don't count toward how far a sender can run ahead" {
+  (grace, kept_open) = each((1, 1), (10, 1), (11, 2), (300, 30))
+  patient = Plan { ..plan, window_length: 10, grace }
+  with Mailboxes = mailboxes(patient) {
+    simulate(only: [], () => run(patient, (edit sender) => {
+      if sender.index == 0 {
+        for time in 0..1000 by 10 {
+          sender.add(Reading { time, key: time, value: 1 })
+          Fed.add()
+        }
+      } else {
+        _ = tasks.sleep(1h)
+        expect Fed.total() == 3 + kept_open
+      }
+    }))
+  }
+
+  expect published_totals().size == 100
+}
+
+test "a sender doesn't wait for one that's in the same window, and still in the last one's grace" {
+  tight = Plan { ..plan, window_length: 60, grace: 10, batch_size: 1, max_open_windows: 1 }
+  with Mailboxes = mailboxes(tight) {
+    simulate(only: [], () => run(tight, (edit sender) => {
+      if sender.index == 0 {
+        for time in 600..660 {
+          sender.add(Reading { time, key: 1, value: 1 })
+          Fed.add()
+        }
+      } else {
+        sender.advance_to(600)
+        _ = tasks.sleep(1h)
+        expect Fed.total() == 60
+      }
+    }))
+  }
+}
+
+test "a slow publisher holds stragglers back too" {
+  patient = Plan { ..plan, senders: 1, grace: 20, batch_size: 2 }
+  with Mailboxes = mailboxes(patient) {
+    cores.each(
+      patient.threads(),
+      thread => run_thread(
+        thread,
+        (edit sender) => {
+          for time in 0..500 {
+            sender.advance_to(time + 20)
+            sender.add(Reading { time, key: time, value: 1 })
+            Fed.add()
+          }
+        },
+        window => {
+          if window.start == 0 {
+            _ = tasks.sleep(1h)
+            expect Fed.total() < 60
+          }
+
+          Published.put(window)
+        },
+      ),
+    )
+  }
+
+  expect published_totals().size == 500
+}
+
 test "a sender with many batches isn't held up while it's within its windows" {
   roomy = Plan { window_length: 100, senders: 2, workers: 2, batch_size: 1 }
   with Mailboxes = mailboxes(roomy) {
