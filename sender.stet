@@ -26,6 +26,14 @@ pub unique type Sender {
   claim @router.has_room()
   claim @latest >= 0 and @window == @latest / @window_length
   claim @oldest_open == max(@latest - @grace, 0) / @window_length
+  // It tells the workers of a window just when it closes that, and then has none of its readings.
+  claim @outlet.is_broken or @outlet.marked_through == @oldest_open - 1
+  claim every reading in @stragglers { @oldest_open <= reading.time / @window_length < @window }
+  // Its open windows are never enough to make it count as ahead of itself.
+  claim @outlet.grace_windows * @window_length >= @grace
+  claim @oldest_open <= @window <= @oldest_open + @outlet.grace_windows
+  // Stragglers don't pile up.
+  claim @stragglers.size <= @router.plan.batch_size * @router.plan.workers
   // Each batch went to its keys' home, or to a worker that its heavy key may be spread over.
   claim every sent in @outlet.sent { is_allowed(sent, @router.plan) }
 
@@ -79,10 +87,11 @@ pub fn Sender.add_all(edit self, readings: [Reading]) fails Late | TooEarly | St
       and jumps_too_far(old self, readings, early.position)
   }
 
-  // So a reading that's within the grace never is.
+  // A reading that's within the grace is never late.
   claim if fails Late(late) { late.time < @latest - @grace }
 
-  // It moves on only for the readings that it takes, and by no more than `max_jump` for each.
+  // It moves on only for the readings that it takes, and by no more than `max_jump` for each. It
+  // takes none for a window that it has closed.
   claim if succeeds { has_followed(self, old self, readings) }
   claim if fails Late(late) {
     has_followed(self, old self, readings.first_items(late.position))
@@ -105,7 +114,7 @@ pub fn Sender.add_all(edit self, readings: [Reading]) fails Late | TooEarly | St
     // Each pass moves on to a reading's time, and takes those that don't move it any further.
     invariant 0 <= position <= readings.size and has_taken(self, old self, readings[..position])
 
-    // A pass may move on to a reading's window, and leave the reading itself to the next pass.
+    // A pass may move on to a reading's time, and leave the reading itself to the next pass.
     invariant position <= reached <= min(position + 1, readings.size)
     invariant has_followed(self, old self, readings[..reached])
 
@@ -118,7 +127,9 @@ pub fn Sender.add_all(edit self, readings: [Reading]) fails Late | TooEarly | St
 
     // With this pass, the readings that have been taken reach to the new position.
     prove readings[..position + count] == readings[..position] + routed
+    proof stays_put(self, old self, readings, position + 1, position + max(count, 1))
     spec reached = position + max(count, 1)
+    @latest = proof_only(latest_after((old self).latest, readings[..reached]))
     position += count
     @send_batches(@window)
   }
@@ -130,8 +141,11 @@ inline fn Sender.take_some(edit self, readings: [Reading]) -> Size {
 
   spec until_review = (old @router).until_review()
 
+  // A reading is spread just if its key is heavy now, even if it's held back until a review is due.
   claim if succeeds {
-    result <= readings.size and has_taken(self, old self, readings[..result])
+    result <= readings.size
+      and has_taken_as(self, old self, readings[..result])
+      and @is_unmoved_by(readings[..result])
   }
 
   // What's heavy is decided again after each run of `review_every` readings.
@@ -147,18 +161,27 @@ inline fn Sender.take_some(edit self, readings: [Reading]) -> Size {
   count = if readings[0].time < @window_start() {
     @hold_stragglers(before_review)
   } else {
-    @router.route(before_review, @window_start(), @span())
+    @route(before_review, @window, @span())
   }
 
+  prove before_review[..count] == readings[..count]
+  prove has_taken_as(self, old self, readings[..count])
   @router.observe(readings[..count])
+  spec observed = self
+  prove has_taken_as(self, old self, readings[..count])
   is_review_due = @router.until_review() == 0
   if is_review_due or @straggler_room() == 0 { @send_stragglers() }
+  prove has_taken_as(self, observed, [])
   if is_review_due { @router.review() }
+  prove has_taken_as(self, observed, [])
   count
 }
 
 // Holds back the stragglers at the front of the readings, and returns how many.
 fn Sender.hold_stragglers(edit self, readings: [Reading]) -> Size {
+  claim result <= readings.size and has_taken_as(self, old self, readings[..result])
+  claim @is_unmoved_by(readings[..result])
+
   most = readings.first_items(@straggler_room())
   count =
     most.find_where(reading => not @open_from() <= reading.time < @window_start()) else most.size
@@ -166,7 +189,21 @@ fn Sender.hold_stragglers(edit self, readings: [Reading]) -> Size {
   count
 }
 
-// A sender holds back no more stragglers than would fill a batch for each worker.
+// Gives the router readings from the first `length` of a window, and returns how many it took.
+inline fn Sender.route(edit self, readings: [Reading], window: Int, length: Int) -> Size {
+  proved require length <= @window_length
+
+  claim result <= readings.size
+    and reading.are_within(readings[..result], window * @window_length, length)
+  claim has_routed(self, window, old self, window, readings[..result])
+
+  count = @router.route(readings, window * @window_length, length)
+  proof all_in_one_window(readings[..count], @window_length, window)
+  count
+}
+
+// A sender holds back no more stragglers than would fill a batch for each worker. `batch_size` may
+// be the largest Int.
 fn Sender.straggler_room(self) -> Int {
   @router.plan.batch_size.saturating_mul(@router.plan.workers) - @stragglers.size
 }
@@ -177,7 +214,7 @@ fn Sender.straggler_room(self) -> Int {
 // silence.
 pub fn Sender.advance_to(edit self, time: Time) fails Stopped uses Mailboxes, tasks {
   claim if succeeds {
-    has_taken(self, old self, []) and @latest == max(old @latest, time)
+    has_taken_as(self, old self, []) and @latest == max(old @latest, time)
   }
 
   claim if fails { @latest == old @latest }
@@ -187,7 +224,7 @@ pub fn Sender.advance_to(edit self, time: Time) fails Stopped uses Mailboxes, ta
   if time - @window_start() >= @span() {
     window = time / @window_length
     oldest_open = max(time - @grace, 0) / @window_length
-    if window > @window { @send_waiting() }
+    if window > @window { @send_waiting(@window) }
     if oldest_open > @oldest_open { @send_stragglers() }
     @outlet.mark(oldest_open - 1)
     @window = window
@@ -216,44 +253,96 @@ fn Sender.is_too_early(self, time: Time) -> Bool {
 // Closes every window.
 fn Sender.finish(take self) {
   var sender = self
-  sender.send_waiting()
-  sender.send_stragglers()
-  prove sender.has_sent_all() and sender.stragglers.is_empty()
+  sender.send_all()
   var outlet = take sender.outlet
   outlet.mark(last_window)
 }
 
+fn Sender.send_all(edit self) {
+  claim if succeeds {
+    has_taken_as(self, old self, []) and @has_sent_all() and @stragglers.is_empty()
+  }
+
+  claim @outlet.is_broken == (old @outlet.is_broken or fails)
+
+  @send_waiting(@window)
+  @send_stragglers()
+}
+
 // The router has one window's readings at a time, so it's emptied before and after each of theirs.
 fn Sender.send_stragglers(edit self) {
+  claim if succeeds { has_taken_as(self, old self, []) and @stragglers.is_empty() }
+  claim if succeeds and (old self).has_sent_all() { @has_sent_all() }
   claim @outlet.is_broken == (old @outlet.is_broken or fails)
 
   if @stragglers.is_empty() { return }
-  @send_waiting()
+  @send_waiting(@window)
   length = @window_length
-  @stragglers.sort_by_int(reading => reading.time / length)
+  var held = @stragglers.take()
+  held.sort_by_int(reading => reading.time / length)
+  spec before = self
   var at = 0
-  while at < @stragglers.size {
-    window = @stragglers[at].time / length
-    at += @router.route(@stragglers[at..], window * length, length)
-    if at == @stragglers.size or @stragglers[at].time / length != window { @router.flush() }
+  while at < held.size {
+    invariant 0 <= at <= held.size
+      and @has_sent_all()
+      and @outlet.is_broken == before.outlet.is_broken
+    invariant has_routed(self, @window, before, @window, held[..at])
+
+    at += @send_run(held[at..])
+  }
+
+  // The list keeps its room for the next ones.
+  held.clear()
+  @stragglers = held
+}
+
+// Sends the readings at the front that are in the same window as the first, and returns how many.
+fn Sender.send_run(edit self, readings: [Reading]) -> Size {
+  proved require @has_sent_all() and not readings.is_empty()
+  proved require readings[0].time / @window_length <= @window
+
+  claim if succeeds {
+    result <= readings.size
+      and @has_sent_all()
+      and has_routed(self, @window, old self, @window, readings[..result])
+  }
+
+  claim @outlet.is_broken == (old @outlet.is_broken or fails)
+
+  window = readings[0].time / @window_length
+  var at = 0
+  while at < readings.size and readings[at].time / @window_length == window {
+    invariant 0 <= at <= readings.size
+      and has_routed(self, window, old self, @window, readings[..at])
+
+    at += @route(readings[at..], window, @window_length)
     @send_batches(window)
   }
 
-  @stragglers.clear()
+  @send_waiting(window)
+  at
 }
 
-// Sends all that the router has.
-fn Sender.send_waiting(edit self) {
-  claim if succeeds { has_taken(self, old self, []) and @has_sent_all() }
+// Sends all that the router has, which is that window's.
+fn Sender.send_waiting(edit self, window: Int) {
+  proved require window <= @window
+
+  claim if succeeds {
+    has_routed(self, window, old self, window, []) and @has_sent_all()
+  }
+
   claim @outlet.is_broken == (old @outlet.is_broken or fails)
 
   @router.flush()
-  @send_batches(@window)
+  @send_batches(window)
 }
 
 fn Sender.send_batches(edit self, window: Int) {
+  proved require window <= @window
+
   claim if succeeds {
-    has_taken(self, old self, []) and if (old @router).is_flushed() { @has_sent_all() }
+    has_routed(self, window, old self, window, [])
+      and if (old @router).is_flushed() { @has_sent_all() }
   }
 
   claim @outlet.is_broken == (old @outlet.is_broken or fails)
