@@ -95,6 +95,7 @@ pub simd fn Sifter.sift(
   table = partitions[..256]
   var at: Size = 0, count: Size = 0
   while at + group <= readings.size and count <= limit and at - count <= top_limit {
+    // Each reading so far is in the window.
     invariant count <= at <= readings.size and are_within(readings[..at], start, length)
 
     // The readings so far are split in two. The other keys' are at the front of `keys`.
@@ -160,7 +161,6 @@ pub simd fn Sifter.sift(
 
     prove paired(@keys[..count + ones], @values[..count + ones])
       == paired(keys_before[..count], values_before[..count]) + shuffled(entries, others)[..ones]
-    prove @top_values[back..] == tops_before[back..]
     prove as_entries(readings[..at + group]) == as_entries(readings[..at]) + entries
     proof sift_group(
       as_entries(readings[..at]),

@@ -112,6 +112,7 @@ fn count_until_overfull(
 
   var size = in_use
   for at, key in keys {
+    // There's a counter to spare, and none of those in use is at zero.
     invariant 0 <= size < counters.size - 1 and are_positive(counters, size)
 
     // Each key so far has added one to some counter.
