@@ -93,6 +93,30 @@ test "a sender that gave up on a batch can't go on as if it hadn't" {
   expect Published.all().all(window => window.start == 0)
 }
 
+test "a sender that gave up on its stragglers closes no window, even if it goes on" {
+  patient = Plan { ..plan, grace: 4, batch_size: each(1, 4), review_every: each(1, 3, 100) }
+  with Mailboxes = mailboxes(patient) {
+    expect run(patient, (edit sender) => {
+      sender.advance_to(5)
+      if sender.index == 1 {
+        sender.add(readings[0])
+        tasks.limit_waits(1s, () => {
+          _ = tasks.sleep(2s)
+          expect sender.add_all(readings[1..]) fails Stopped {}
+        })
+
+        for reading in readings[..6] {
+          sender.add(reading) catch Stopped(_) {}
+        }
+
+        expect sender.advance_to(100) fails Stopped {}
+      }
+    }) fails Stopped {}
+  }
+
+  expect Published.all() == []
+}
+
 test "a batch that's dropped after a deadline has passed isn't forgotten" {
   expect run(plan, (edit sender) => {
     sender.add(readings[0])
