@@ -20,6 +20,7 @@ fn feed(edit sender: Sender) {
     Reading { time: 86_405, key: 23, value: 500 },  // This tower's clock is a day ahead.
     Reading { time: 9, key: 17, value: 300 + sender.index },
     Reading { time: 61, key: 4, value: 80 },
+    Reading { time: 59, key: 17, value: 40 },  // Without the grace, this would be late.
   ])
 }
 
@@ -51,20 +52,21 @@ fn publish(window: Window) {
 }
 
 fn main() {
-  plan = Plan { window_length: 60, senders: 2, workers: 4, max_jump: 5 }
+  plan = Plan { window_length: 60, senders: 2, workers: 4, grace: 2, max_jump: 5 }
   with heavykeys.Mailboxes = heavykeys.mailboxes(plan) {
     cores.each(plan.threads(), thread => heavykeys.run_thread(thread, feed, publish))
   }
 }
 ```
 ```text
-0: tower 17, 4 packets, 3001 bytes
+0: tower 17, 6 packets, 3081 bytes
 60: tower 4, 2 packets, 160 bytes
 ```
 
-- **Each sender's windows go forward,** by the readings' times and not by the clock. Readings can
-  come in any order within a window, and the first one from a later window closes it. One for a
-  closed window fails with `Late`, which `feed` may catch.
+- **Each sender's windows go forward,** by the readings' times and not by the clock. A window takes
+  readings in any order, until one comes that's `grace` or more past its end. One for a closed
+  window fails with `Late`, which `feed` may catch.
+- **Set `grace` if readings can come out of order,** or each window loses its last few. See below.
 - **Set `max_jump`,** or one reading from a bad clock can make all the rest `Late`. See below.
 - **A window waits for every sender,** for as long as it takes. One that has nothing to send has to
   call `sender.advance_to(time)` as time passes, or the others will wait for it too.
@@ -89,19 +91,37 @@ fn main() {
 | `review_every` | 65,536 | A sender decides what's heavy after each run of this many readings, however long that takes, so lower it for light traffic |
 | `batch_size` | 4,096 | The most readings that go to a worker at once |
 | `queue_size` | 16 | The most batches that queue for a thread |
-| `max_open_windows` | 8 | How many windows a thread can send ahead of the slowest of its kind |
+| `max_open_windows` | 8 | How many windows a thread can send ahead of the slowest of its kind, besides those that `grace` keeps open |
+| `grace` | 0 | How long after a window's end it still takes readings, in the unit of your times |
 | `max_jump` | no limit | The most windows that one reading can move its sender on by |
 
+### Readings out of order
+A sender's *latest time* is the greatest among the readings that it has taken and its calls of
+`advance_to`. It closes a window once that's at least the window's start plus `window_length` plus
+`grace`, and closes them all when `feed` returns. A reading is `Late` just when its sender has closed
+its window. So one that's no more than `grace` behind is always taken, and an older one may be. A
+straggler counts toward a review, and is spread, like any other reading.
+
+**Choose the most that a reading can be behind one that came before it.** If each comes up to two
+seconds after its time, that's two seconds. Add the most that two towers' clocks differ by. If you
+don't know, run a sample of the feed, and raise the grace until few enough readings are `Late`. It
+can be longer than a window, or than many, but it has costs:
+- **Each window is published that much later.** `advance_to` leaves the grace open too, so to close
+  a window, pass a time that's `grace` past its end.
+- **More windows are open at once,** by `grace / window_length`, rounded up. Each takes memory for
+  its keys, but not for its readings, and a failure or a stop loses all that are open.
+- **A grace of many windows is slower,** and so are many stragglers. See Speed.
+
 ### Bad clocks
-A reading whose window is more than `max_jump` windows after its sender's current one fails with
-`TooEarly`. Like `Late`, that has the reading's `time` and its `position` in the slice. The readings
-before it have been counted and the rest haven't, and `feed` may catch it and carry on. The refused
-reading closes no window, and doesn't count toward a review. Each sender goes by its own window
-alone, and `advance_to` is never limited.
+A reading whose window is more than `max_jump` windows after that of its sender's latest time fails
+with `TooEarly`, whatever the grace. Like `Late`, that has the reading's `time` and its `position`
+in the slice. The readings before it have been counted and the rest haven't, and `feed` may catch it
+and carry on. The refused reading closes no window, and doesn't count toward a review. Each sender
+goes by its own time alone, and `advance_to` is never limited.
 
 Readings can't tell a bad clock from a long silence, so the rule has limits:
 - **A clock that's wrong by less than the limit still gets through.** If it's ahead, good readings
-  are `Late` until they catch up with its window.
+  are `Late` until they catch up with a window that it has left open.
 - **So does a bad first reading.** A sender doesn't know the time until it has taken a reading or
   called `advance_to`, with any time, even 0. If you know the time, start by calling that.
 - **After a real silence, every reading is refused until the feed calls `advance_to`.** The example
@@ -120,15 +140,19 @@ then with it. This is its fifth minute both ways:
 million readings from 100,000 towers, with two senders and four workers. On a shared four-core
 machine, where runs differ by a third or more, it takes about 1 s and 31 MB. That's with AVX-512,
 and it takes about 1.6 s with only AVX2. It's as fast with a limit on jumps, which you can set with
-`tmp/match_day max_jump=5`.
+`tmp/match_day max_jump=5`. With each reading up to two seconds behind, as in
+`tmp/match_day delay=2000 grace=2000`, it takes about 15% longer.
 
 The stage is at its fastest when:
 - **Values are from 0 to 65,535,** as packets' sizes are.
 - **Most keys come back in each window.**
 - **`add_all` gets hundreds of readings at a time.**
+- **Most readings are in the window of their sender's latest time.**
+- **`grace` is no more than about five windows.**
 
-Anything else is counted just as exactly, but takes about three times as long, and up to about four
-times the memory.
+Anything else is counted just as exactly, but takes three or four times as long, and up to about
+four times the memory for each open window. Stragglers that are scattered over thousands of windows
+go to the workers almost one at a time, and take about a microsecond each.
 
 `stet build bench/main.stet -o tmp/bench && tmp/bench` counts 20 million readings that are already
 in memory, with one sender and three workers. These are millions of readings a second.
@@ -149,12 +173,14 @@ so they don't rule out a panic, a hang or a needless `Stopped`.
 
 ### Proved
 **Totals are exact.** That's each key's count, sum, minimum and maximum.
-- A sender takes each reading once, for the window that its time is in, and has sent all of a
-  window's readings by the time that it moves on. It calls a reading `Late` only if an earlier
-  reading or `advance_to` has moved it past that window, and has then taken just those before it.
+- A sender takes each reading once, for the window that its time is in. It tells the workers that a
+  window has closed just when its latest time is `grace` past that window's end, and then has none
+  of that window's readings left to send.
+- It takes no reading for a window that it has closed, and calls only such a reading `Late`, so never
+  one that's within `grace` of its latest time. It has then taken just those before it.
 - No reading moves a sender that knows the time on by more than `max_jump` windows, and only one
-  that would is refused as `TooEarly`. The sender has then taken just the readings before it, and is
-  in the window that they led to. If it was first in its slice, the sender hasn't changed at all.
+  that would is refused as `TooEarly`. The sender has then taken just the readings before it, and has
+  the latest time that they led to. If it was first in its slice, the sender hasn't changed at all.
 - A worker adds each batch to its window's totals exactly, and changes no other window's. That holds
   as keys get cells, cells fill up, and the directory that finds them is rebuilt or dropped. Its
   report on a window has just those totals.
@@ -166,8 +192,9 @@ so they don't rule out a panic, a hang or a needless `Stopped`.
   over half of that if it was heavy already. Where the plan lets keys spread, it's sure to if the
   share is over nine eighths of the threshold, or five eighths for one that was heavy.
 - The sketch's estimate is never too high, and is low by at most `samples / (counters + 1)`.
-- A sender reviews after each `review_every` readings, and then routes by that review. A reading of
-  a key that isn't heavy, or has cooled, goes to that key's home.
+- A sender reviews after each `review_every` readings, and then routes by that review. A reading,
+  straggler or not, goes in a heavy key's batch just if its key is heavy when it's taken. Any other
+  goes to its key's home.
 - A heavy key's batch goes to the least loaded of its candidates, by that sender's own count of what
   it has sent. They're among the first `max_spread` workers from its home on, for every sender.
 - A sender sends a key in the kind of batch that gets cells only to its home, and a worker has cells
@@ -181,8 +208,10 @@ so they don't rule out a panic, a hang or a needless `Stopped`.
 - Once a sender has failed with `Stopped`, it sends nothing more and closes no more windows.
 
 **Some of the limits on memory.** An inbox never holds more than `queue_size`, and takes nothing
-from more than `max_open_windows` ahead. A batch never has more than `batch_size` readings, and the
-sketch never outgrows its size. A sender asks for a spare batch back for each one that it sends.
+from more than `max_open_windows` ahead, besides the windows that it allows for the grace. A batch
+never has more than `batch_size` readings, a sender holds back no more stragglers than would fill a
+batch for each worker, and the sketch never outgrows its size. A sender asks for a spare batch back
+for each one that it sends.
 
 ### Checked on every call
 These would be bugs in the stage, and each is a panic:
@@ -197,11 +226,13 @@ These would be bugs in the stage, and each is a panic:
   It's compared with a plain count under many simulated orders of threads, both on tiny loads and on
   ones that reach the fast paths, and on up to 256 real threads.
 - **Stopping and waiting:** that a failure, a panic or a cancel is reported and stops every thread,
-  that a `feed` with another stage's mailboxes loses nothing silently, and that nothing deadlocks.
+  that a `feed` with another stage's mailboxes loses nothing silently, and that nothing deadlocks,
+  whatever the grace. That a window is published as soon as every sender has closed it.
 - **That a `TooEarly` in the middle of a slice leaves no trace** in loads, heavy keys or which
   windows have closed, and that a new sender doesn't know the time.
 - **That memory stays level.** A simulated test counts the spare batches, and
   test/steady_memory.stet compares the peak memory of short and long days.
+  test/many_stragglers.stet does so for few and many readings in two open windows.
 - **How well it balances:** that the samples are a fair draw from the readings, how many candidates
   a heavy key gets, that loads fade at each review, and that homes are even. The router and the
   sketch are also compared with plain versions of themselves.
