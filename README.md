@@ -98,9 +98,9 @@ fn main() {
 ### Readings out of order
 A sender's *latest time* is the greatest among the readings that it has taken and its calls of
 `advance_to`. It closes a window once that's at least the window's start plus `window_length` plus
-`grace`, and closes them all when `feed` returns. A reading is `Late` just when its sender has closed
-its window. So one that's no more than `grace` behind is always taken, and an older one may be. A
-straggler counts toward a review, and is spread, like any other reading.
+`grace`, and closes them all when `feed` returns. A reading is `Late` just when its sender has
+closed its window. So one that's no more than `grace` behind is always taken, and an older one may
+be. A straggler counts toward a review, and is spread, like any other reading.
 
 **Choose the most that a reading can be behind one that came before it.** If each comes up to two
 seconds after its time, that's two seconds. Add the most that two towers' clocks differ by. If you
@@ -173,14 +173,15 @@ so they don't rule out a panic, a hang or a needless `Stopped`.
 
 ### Proved
 **Totals are exact.** That's each key's count, sum, minimum and maximum.
-- A sender takes each reading once, for the window that its time is in. It tells the workers that a
-  window has closed just when its latest time is `grace` past that window's end, and then has none
-  of that window's readings left to send.
-- It takes no reading for a window that it has closed, and calls only such a reading `Late`, so never
-  one that's within `grace` of its latest time. It has then taken just those before it.
+- A sender takes each reading once, for the window that its time is in. Until it finishes or is
+  stopped, it tells the workers that a window has closed just when its latest time is `grace` past
+  that window's end, and then has none of that window's readings left to send.
+- It takes no reading for a window that it has closed, and calls only such a reading `Late`, so
+  never one that's within `grace` of its latest time. It has then taken just those before it.
 - No reading moves a sender that knows the time on by more than `max_jump` windows, and only one
-  that would is refused as `TooEarly`. The sender has then taken just the readings before it, and has
-  the latest time that they led to. If it was first in its slice, the sender hasn't changed at all.
+  that would is refused as `TooEarly`. The sender has then taken just the readings before it, and
+  has the latest time that they led to. If it was first in its slice, the sender hasn't changed at
+  all.
 - A worker adds each batch to its window's totals exactly, and changes no other window's. That holds
   as keys get cells, cells fill up, and the directory that finds them is rebuilt or dropped. Its
   report on a window has just those totals.
