@@ -27,6 +27,12 @@ None.
     memory for more readings of the same windows and keys.
 13. With each reading up to two seconds behind and a grace of two seconds, the match day takes at
     most half as long again as it does in order.
+14. A window without readings is published just if the plan has `publish_empty`, an earlier window
+    had readings, and some sender's latest time is at or past its end. It's published in its turn,
+    as soon as every sender has closed it, with no rows and a load of 0 for each worker.
+15. With `publish_empty`, each published window starts exactly `window_length` after the one before.
+16. The windows that had readings are the same with `publish_empty` as without it, loads included,
+    and the match day is as fast.
 
 ## Other rules
 - A sender judges shares from a sample of its readings since its last review. So a key near the
