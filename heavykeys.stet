@@ -11,6 +11,7 @@ import ./stage/batch { Batch, Entry, Spares }
 import ./stage/exact { Totals, total }
 import ./stage/inbox { Delivery, Inbox, Parcel, WindowCount, last_window, no_window }
 import ./stage/ledger { Ledger, Report }
+import ./stage/lineup { Lineup }
 import ./stage/partial { Partial, in_partials }
 import ./stage/plan as plans { first_merger, first_worker, grace_windows, publisher }
 import ./stage/reading { as_entries }

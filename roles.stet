@@ -101,18 +101,18 @@ fn Merged.into_window(take self) -> Window {
 
 // Puts the mergers' windows back in order.
 fn run_publisher<E>(thread: Int, publish: fn(take Window) fails E) {
-  var waiting = SortedMap<Int, Merged>.new()
+  var lineup = Lineup<Merged>.new()
   receive_all(thread, delivery => {
     for parcel in take delivery.parcels {
       :whole(merged) = take parcel.contents else panic("mergers send only whole windows")
-      if waiting.put(parcel.window, merged) is not none { panic("a window is merged only once") }
+      lineup.add(parcel.window, merged)
     }
 
-    drain_closed(edit waiting, delivery.closed_through, (_, merged) => {
-      window = merged.into_window()
+    while take lineup.next(delivery.closed_through) is some(turn) {
+      window = (take turn.contents).into_window()
       fail_if_stopped(thread)
       publish(window)
-    })
+    }
   })
 
   // A canceled `publish` may have returned early, without saving the last window.
