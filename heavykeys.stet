@@ -11,7 +11,7 @@ import ./stage/batch { Batch, Entry, Spares }
 import ./stage/exact { Totals, total }
 import ./stage/inbox { Delivery, Inbox, Parcel, WindowCount, last_window, no_window }
 import ./stage/ledger { Ledger, Report }
-import ./stage/lineup { Lineup }
+import ./stage/lineup { Lineup, Turn }
 import ./stage/partial { Partial, in_partials }
 import ./stage/plan as plans { first_merger, first_worker, grace_windows, publisher }
 import ./stage/reading { as_entries }
@@ -26,7 +26,7 @@ pub type Time = reading.Time
 pub type Reading = reading.Reading
 pub type Row = totals.Row
 
-// The totals of one window that had readings.
+// The totals of one window. It has no rows only if the plan has `publish_empty`.
 pub data Window {
   // The window's earliest time.
   start: Time,
@@ -60,7 +60,9 @@ Stopped is Shown {
 // once, as `cores.each` does.
 //
 // On each sender's thread it calls `feed` once, and that sender has finished when `feed` returns.
-// On the last thread it calls `publish` for each window that had readings, oldest first.
+// On the last thread it calls `publish` for each window that had readings, oldest first. If the
+// plan has `publish_empty`, the empty ones after the first of those take their turns too, as far as
+// the last that has ended by some sender's latest time.
 //
 // If any thread fails, panics or is canceled, they all stop, and just that one reports it. The
 // windows that were published by then are complete, and no others are published. A stop during the

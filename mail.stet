@@ -14,6 +14,11 @@ pub port Mailboxes {
   internal give_back(thread: Int, take batch: Batch)
   internal take_spare(thread: Int, heavy_key: Int?) -> Batch?
 
+  // A sender's last marker closes every window, so it tells the publisher's mailbox which of them
+  // had ended by its latest time. The mailbox keeps the most that any sender has said.
+  internal note_ended(thread: Int, through: Int)
+  internal ended_through(thread: Int) -> Int
+
   // Makes `offer`, `mark` and `collect` fail from now on. Returns false if they already did.
   internal shut(thread: Int) -> Bool
   internal is_shut(thread: Int) -> Bool
@@ -24,6 +29,7 @@ pub locked type Mailbox {
   inbox: Inbox<Contents>,
   address: Address,
   spares: Spares = Spares.new(),
+  last_ended: Int = no_window,
   is_occupied: Bool = false,
   is_shut: Bool = false,
 }
@@ -110,6 +116,10 @@ pub Mailbox is Mailboxes {
   fn give_back(edit self, _thread: Int, take batch: Batch) { @spares.put(batch) }
 
   fn take_spare(edit self, _thread: Int, heavy_key: Int?) -> Batch? { @spares.take_for(heavy_key) }
+
+  fn note_ended(edit self, _thread: Int, through: Int) { @last_ended = max(@last_ended, through) }
+
+  fn ended_through(self, _thread: Int) -> Int { @last_ended }
 
   fn shut(edit self, _thread: Int) -> Bool uses tasks {
     @address.has_mail.wake_all()

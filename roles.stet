@@ -14,7 +14,7 @@ fn run_role<E>(
   } else if thread < publisher(plan) {
     run_merger(plan, thread)
   } else {
-    run_publisher(thread, publish)
+    run_publisher(plan, thread, publish)
   }
 }
 
@@ -29,6 +29,9 @@ fn run_sender<E>(plan: Plan, index: Size, feed: fn(edit Sender) fails E | Stoppe
   }
 
   feed(edit sender)
+
+  // This comes first, so that the publisher has every sender's by the time the last window closes.
+  Mailboxes.note_ended(publisher(plan), sender.ended_through())
   sender.finish()
 }
 
@@ -99,17 +102,30 @@ fn Merged.into_window(take self) -> Window {
   Window { start: @start, loads: take @loads, duplicated_rows: @worker_rows - rows.size, rows }
 }
 
-// Puts the mergers' windows back in order.
-fn run_publisher<E>(thread: Int, publish: fn(take Window) fails E) {
-  var lineup = Lineup<Merged>.new()
+fn turn_into_window(plan: Plan, take turn: Turn<Merged>) -> Window {
+  if take turn.contents is some(merged) { return merged.into_window() }
+  Window {
+    start: turn.window * plan.window_length,
+    rows: [],
+    loads: List.filled(plan.workers, 0),
+    duplicated_rows: 0,
+  }
+}
+
+// Puts the mergers' windows back in order, and adds the empty ones if the plan asks for them.
+fn run_publisher<E>(plan: Plan, thread: Int, publish: fn(take Window) fails E) {
+  var lineup = Lineup<Merged>.new(plan.publish_empty)
   receive_all(thread, delivery => {
     for parcel in take delivery.parcels {
       :whole(merged) = take parcel.contents else panic("mergers send only whole windows")
       lineup.add(parcel.window, merged)
     }
 
-    while take lineup.next(delivery.closed_through) is some(turn) {
-      window = (take turn.contents).into_window()
+    // Until its feed returns, a sender closes only windows that have ended.
+    closed = delivery.closed_through
+    ended = if closed == last_window { Mailboxes.ended_through(thread) } else { closed }
+    while take lineup.next(closed, ended) is some(turn) {
+      window = turn_into_window(plan, turn)
       fail_if_stopped(thread)
       publish(window)
     }

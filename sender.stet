@@ -237,6 +237,9 @@ pub fn Sender.advance_to(edit self, time: Time) fails Stopped uses Mailboxes, ta
 // Returns the keys that this sender is spreading now, in order.
 pub fn Sender.heavy_keys(self) -> List<Int> { @router.heavy_keys() }
 
+// Returns the last window whose end the latest time has reached, whatever the grace.
+fn Sender.ended_through(self) -> Int { @window - 1 }
+
 fn Sender.window_start(self) -> Time { @window * @window_length }
 
 fn Sender.open_from(self) -> Time { @oldest_open * @window_length }

@@ -32,6 +32,8 @@ pub data Plan {
   max_jump: Positive? = none,
   // How long after a window's end a sender still takes readings for it, in the unit of their times.
   grace: Time = 0,
+  // Whether to publish the windows that have ended without readings, after the first that had some.
+  publish_empty: Bool = false,
 } where senders + workers + mergers < max_threads
 
 // Returns how many threads to start. That's one more than the plan lists, for the publisher.
