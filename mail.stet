@@ -143,8 +143,9 @@ fn shut_all(threads: Int) -> Bool {
 unique type Duty { threads: Int } cleanup shut_all(threads)
 
 // A thread hears of a stop whenever it sends or collects. This is for work that does neither.
+// It yields, since a cancel only arrives at a wait, and a run of empty windows may have no other.
 fn fail_if_stopped(thread: Int) fails Stopped {
-  if tasks.is_canceled() or Mailboxes.is_shut(thread) { fail Stopped {} }
+  if not tasks.yield_now() or Mailboxes.is_shut(thread) { fail Stopped {} }
 }
 
 // One thread's way to send to the threads of the next layer.

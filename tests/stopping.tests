@@ -1,6 +1,6 @@
 // However a stage ends early, its caller is told, and what it published is complete.
 import cores
-import heavykeys { Mailboxes, Plan, Reading, Stopped, mailboxes, run_thread }
+import heavykeys { Mailboxes, Plan, Reading, Row, Stopped, Time, mailboxes, run_thread }
 import sim
 import tasks
 import ./harness { Published, Shelf, plain_totals, published_totals, run }
@@ -150,7 +150,7 @@ type Few = Int where 1 <= it <= 4
 type Cause = deadline_for_all | deadline_for_publisher | failed_feed
 
 // Each window takes two minutes to publish, and the stop comes halfway through number `last`.
-fn stop_while_publishing(shape: Plan, cause: Cause, last: Few) {
+fn stop_while_publishing(shape: Plan, cause: Cause, last: Int, end: Time = readings.size) {
   stop = 2m * last - 1m
   cores.each(shape.threads(), thread => {
     has_deadline = cause is :deadline_for_all
@@ -161,7 +161,7 @@ fn stop_while_publishing(shape: Plan, cause: Cause, last: Few) {
         thread,
         (edit sender) => {
           sender.add_all(readings)
-          sender.advance_to(readings.size)
+          sender.advance_to(end)
           if cause is :failed_feed and tasks.sleep(stop) is :woke { fail Broken {} }
         },
         window => {
@@ -193,6 +193,43 @@ test "a stop during any window is reported, and no later window is published" (
   }
 
   expect complete_windows() == last
+}
+
+test "a failure doesn't publish an empty window that has ended, if a sender still has it open" {
+  filled = Plan { ..plan, grace: 4, publish_empty: true }
+  with Mailboxes = mailboxes(filled) {
+    expect simulate(only: [], () => run(filled, (edit sender) => {
+      sender.add(readings[0])
+      sender.advance_to(if sender.index == 0 { 100 } else { 10 })
+      if sender.index == 1 {
+        _ = tasks.sleep(1h)
+        fail Broken {}
+      }
+    })) fails Broken {}
+  }
+
+  expect published_totals() == plain_totals(2, [readings[0], readings[0]]) + [(2, []), (4, [])]
+}
+
+test "a stop during an empty window ends a silence of any length" (cause: Cause, last: Few) {
+  filled = Plan { ..plan, publish_empty: true }
+  end = Int.max_value()
+  with Mailboxes = mailboxes(filled) {
+    if cause is :failed_feed {
+      expect simulate(
+        only: [],
+        () => stop_while_publishing(filled, cause, 4 + last, end),
+      ) fails Broken {}
+    } else {
+      expect simulate(
+        only: [],
+        () => stop_while_publishing(filled, cause, 4 + last, end),
+      ) fails Stopped {}
+    }
+  }
+
+  expect published_totals()
+    == plain_totals(2, readings + readings) + List.filled_by(last, at => (8 + 2 * at, List<Row>()))
 }
 
 test "a feed's panic stops the stage, even if it's contained on its own thread" {
