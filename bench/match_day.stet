@@ -29,6 +29,8 @@ pub data Day {
   // Each reading comes up to this many milliseconds after its time.
   delay: Int = 0,
   grace: Time = 0,
+  // On the command line, 1 turns this on.
+  publish_empty: Bool = false,
 }
 
 data BadSetting { setting: Text }
@@ -48,6 +50,7 @@ fn Day.set(edit self, setting: Str) {
     "max_jump" => @max_jump = Positive.of(number) else fail BadSetting { setting }
     "delay" => @delay = number
     "grace" => @grace = Time.of(number) else fail BadSetting { setting }
+    "publish_empty" => @publish_empty = number != 0
     else => fail BadSetting { setting }
   }
 }
@@ -149,6 +152,7 @@ pub fn Day.run(self) -> Text {
     workers: @workers,
     max_jump: @max_jump,
     grace: @grace,
+    publish_empty: @publish_empty,
   }
 
   with Report = Summary {}, Mailboxes = heavykeys.mailboxes(plan) {

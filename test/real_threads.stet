@@ -1,6 +1,6 @@
 // Runs large loads on real threads, which the other tests only simulate, and compares every window
 // with a count on one thread.
-import heavykeys { Plan, Reading }
+import heavykeys { Plan, Reading, Row }
 import random
 import ../bench/one_thread
 import ../bench/threaded
@@ -27,10 +27,22 @@ fn check(title: Str, plan: Plan, network: Network) {
   start = Clock.monotonic()
   windows = threaded.count(plan, feeds)
   Console.print("{title}: {windows.size} windows in {Clock.monotonic() - start}")
-  if windows.map(window => (Int(window.start), window.rows))
-      != one_thread.count(plan.window_length, feeds) {
-    fail Mismatch { title }
+  var expected = one_thread.count(plan.window_length, feeds)
+  if plan.publish_empty { expected = with_gaps_filled(plan.window_length, expected) }
+  if windows.map(window => (Int(window.start), window.rows)) != expected { fail Mismatch { title } }
+}
+
+fn with_gaps_filled(window_length: Int, windows: one_thread.Totals) -> one_thread.Totals {
+  var filled = List<(Int, List<Row>)>()
+  for window in windows {
+    while filled.last()?.0 is some(start) and start + window_length < window.0 {
+      filled.push((start + window_length, []))
+    }
+
+    filled.push(window)
   }
+
+  filled
 }
 
 fn main() {
@@ -45,6 +57,11 @@ fn main() {
     small,
   )
   check("short windows", Plan { ..plan, window_length: 10, review_every: 500 }, small)
+  check(
+    "many empty windows",
+    Plan { ..plan, window_length: 2, grace: 5, publish_empty: true },
+    Network { ..small, packets_per_minute: 5000 },
+  )
   check("no slack", Plan { ..plan, batch_size: 1, queue_size: 1, max_open_windows: 1 }, small)
   check("every key heavy", Plan { ..plan, heavy_per_mille: 1, review_every: 5000 }, small)
   check(

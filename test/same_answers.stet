@@ -15,6 +15,7 @@ fn main() {
   check(Day {}, whole_day)
   check(Day { max_jump: 1 }, whole_day)
   check(Day { grace: 2000 }, whole_day)
+  check(Day { publish_empty: true }, whole_day)
   check(
     Day { minutes: 4, shift: 6 },
     "4 windows, 399548 rows, 8000000 readings, checksum 2ea2af684e977aea",
