@@ -103,6 +103,18 @@ fn Merged.into_window(take self) -> Window {
 }
 
 fn turn_into_window(plan: Plan, take turn: Turn<Merged>) -> Window {
+  claim if (old turn).contents is some(merged) {
+    result.start == merged.start
+      and is_in_order(result.rows)
+      and every key: Int { in_rows(result.rows, key) == merged.totals.totals(key) }
+  } else {
+    result.start == (old turn).window * plan.window_length
+      and result.rows.is_empty()
+      and result.duplicated_rows == 0
+      and result.loads.size == plan.workers
+      and every load in result.loads { load == 0 }
+  }
+
   if take turn.contents is some(merged) { return merged.into_window() }
   Window {
     start: turn.window * plan.window_length,

@@ -238,7 +238,13 @@ pub fn Sender.advance_to(edit self, time: Time) fails Stopped uses Mailboxes, ta
 pub fn Sender.heavy_keys(self) -> List<Int> { @router.heavy_keys() }
 
 // Returns the last window whose end the latest time has reached, whatever the grace.
-fn Sender.ended_through(self) -> Int { @window - 1 }
+fn Sender.ended_through(self) -> Int {
+  claim every window: Int {
+    (window <= result) == (@latest >= window * @window_length + @window_length)
+  }
+
+  @window - 1
+}
 
 fn Sender.window_start(self) -> Time { @window * @window_length }
 
