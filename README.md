@@ -68,6 +68,7 @@ fn main() {
   window fails with `Late`, which `feed` may catch.
 - **Set `grace` if readings can come out of order,** or each window loses its last few. See below.
 - **Set `max_jump`,** or one reading from a bad clock can make all the rest `Late`. See below.
+- **Set `publish_empty` to be told of silent windows,** which are otherwise left out. See below.
 - **A window waits for every sender,** for as long as it takes. One that has nothing to send has to
   call `sender.advance_to(time)` as time passes, or the others will wait for it too.
 - **One `with` has to cover both `feed` and `run_thread`,** as it does above. A `feed` uses the
@@ -94,6 +95,7 @@ fn main() {
 | `max_open_windows` | 8 | How many windows a thread can send ahead of the slowest of its kind, besides those that `grace` keeps open |
 | `grace` | 0 | How long after a window's end it still takes readings, in the unit of your times |
 | `max_jump` | no limit | The most windows that one reading can move its sender on by |
+| `publish_empty` | false | Whether windows that had no readings are published too |
 
 ### Readings out of order
 A sender's *latest time* is the greatest among the readings that it has taken and its calls of
@@ -127,6 +129,26 @@ Readings can't tell a bad clock from a long silence, so the rule has limits:
 - **After a real silence, every reading is refused until the feed calls `advance_to`.** The example
   would skip them all, so a feed that can go quiet has to call that, with a time that it trusts.
 
+### Silent windows
+With `publish_empty`, a window that had no readings is published too, if both of these hold:
+- **It's later than the first window that had readings.** If none had any, nothing is published.
+- **Some sender's latest time is at or past its end,** which is its start plus `window_length`. So
+  the window that the latest time of all is in is published only if it had readings.
+
+An empty window has its `start`, no rows, a load of 0 for each worker and a `duplicated_rows` of 0.
+Each published window then starts exactly `window_length` after the one before it, and those that
+had readings are the same as without the setting, loads included.
+
+An empty window is published in its turn, as soon as every sender has closed it, so it waits out the
+grace like any other. While every feed calls `advance_to` through an outage, each silent window
+comes out as it closes. If one feed doesn't, they all wait for it.
+
+**Every window of a gap is published, however many there are.** They take no memory, and a stop is
+heard between any two, but each is a call of `publish`. With minute windows, one reading from a
+clock that's a year ahead gives half a million. So set `max_jump`, start each feed by calling
+`advance_to` with the real time, and never pass that a far-off time just to close the windows.
+`max_jump` doesn't limit the gap between one sender's time and another's.
+
 ## The demo
 `stet build demo/main.stet -o tmp/demo && tmp/demo` simulates a match day, without spreading and
 then with it. This is its fifth minute both ways:
@@ -140,8 +162,8 @@ then with it. This is its fifth minute both ways:
 million readings from 100,000 towers, with two senders and four workers. On a shared four-core
 machine, where runs differ by a third or more, it takes about 1 s and 31 MB. That's with AVX-512,
 and it takes about 1.6 s with only AVX2. It's as fast with a limit on jumps, which you can set with
-`tmp/match_day max_jump=5`. With each reading up to two seconds behind, as in
-`tmp/match_day delay=2000 grace=2000`, it takes about 15% longer.
+`tmp/match_day max_jump=5`, and with `publish_empty=1`. With each reading up to two seconds behind,
+as in `tmp/match_day delay=2000 grace=2000`, it takes about 15% longer.
 
 The stage is at its fastest when:
 - **Values are from 0 to 65,535,** as packets' sizes are.
@@ -208,6 +230,16 @@ so they don't rule out a panic, a hang or a needless `Stopped`.
   first, and forgets it.
 - Once a sender has failed with `Stopped`, it sends nothing more and closes no more windows.
 
+**Empty windows fill just the gaps.** The publisher's lineup decides whose turn it is, from what
+it's told of which windows have closed and ended.
+- It gives out windows oldest first, each once, only when closed, and holds none back whose turn has
+  come. With `publish_empty`, each is the very next window after the one before.
+- It never passes over a window whose totals it has, or calls that one empty. It gives an empty one
+  only with `publish_empty`, never as the first, and only if that has ended or a later one with
+  totals has closed.
+- An empty window has its own start, no rows, a load of 0 for each worker and no duplicated rows.
+- The windows that a sender counts as ended are just those whose end its latest time has reached.
+
 **Some of the limits on memory.** An inbox never holds more than `queue_size`, and takes nothing
 from more than `max_open_windows` ahead, besides the windows that it allows for the grace. A batch
 never has more than `batch_size` readings, a sender holds back no more stragglers than would fill a
@@ -218,7 +250,7 @@ for each one that it sends.
 These would be bugs in the stage, and each is a panic:
 - A source sends something behind its own marker.
 - Two workers' reports have a cell for the same key.
-- The publisher gets a window again while it still holds that one.
+- The publisher gets a window twice, or after that window's turn.
 
 ### Only tested
 - **The joins between the proved parts.** That's setting each thread up from the plan, that what's
@@ -229,12 +261,16 @@ These would be bugs in the stage, and each is a panic:
 - **Stopping and waiting:** that a failure, a panic or a cancel is reported and stops every thread,
   that a `feed` with another stage's mailboxes loses nothing silently, and that nothing deadlocks,
   whatever the grace. That a window is published as soon as every sender has closed it.
+- **That the publisher is rightly told which windows have ended,** and so that the whole stage
+  publishes just the empty windows that it should, each as soon as it closes. That's compared with
+  the plain rules after each step of two senders. That `publish_empty` changes no other window.
 - **That a `TooEarly` in the middle of a slice leaves no trace** in loads, heavy keys or which
   windows have closed, and that a new sender doesn't know the time.
 - **That memory stays level.** A simulated test counts the spare batches, and
   test/steady_memory.stet compares the peak memory of short and long days.
-  test/many_stragglers.stet does so for few and many readings in two open windows.
+  test/many_stragglers.stet does so for few and many readings in two open windows, and
+  test/long_silence.stet for a short and a long silence.
 - **How well it balances:** that the samples are a fair draw from the readings, how many candidates
   a heavy key gets, that loads fade at each review, and that homes are even. The router and the
   sketch are also compared with plain versions of themselves.
-- A published window's `loads` and `duplicated_rows`.
+- The `loads` and `duplicated_rows` of a window that had readings.
