@@ -1,0 +1,75 @@
+# Reviews
+
+## 2027-01-09, of 8d1ba67
+No wrong total was found. There's one bug, which is about time. All of this ran on real threads, on
+four cores, from callers that aren't committed.
+
+### Bug: with many workers, a few thousand windows take minutes
+**Input.** `Plan { window_length: 60, workers: 128 }`, with the rest left out. The one sender calls
+`add_all` once, with `Reading { time: minute * 60, key, value: 100 }` for each `key` in `0..1000` of
+each `minute` in `0..10_080`. That's a week's backlog for 1,000 towers. `threaded.count` in bench/
+runs it.
+
+**Right answer.** The totals, in seconds. One plain thread counts them in under a second. README.md
+allows up to 255 threads and gives advice for "many workers", and this input meets all five of its
+conditions for being fastest.
+
+**What it did.** It gave the right totals after 209 s, with 580 s of processor time. Each doubling
+of the workers takes about four times as long, and more than that beyond 64.
+
+| Workers | A day (1,440 windows) | With `queue_size: 4096` | A week | With `queue_size: 4096` |
+|-:|-:|-:|-:|-:|
+| 4 | 0.04 s | | 0.2 s | |
+| 16 | 0.24 s | | | |
+| 32 | 1.0 s | 0.2 s | | |
+| 64 | 3.6 s | 0.5 s | 23 s | 3.9 s |
+| 128 | 36 s, and 94 s in another run | 1.6 s | 209 s | 11 s |
+| 250 | stopped after 560 s | 48 s | | |
+
+There are far more threads than cores here, and a larger machine wasn't tried. But that isn't all of
+it, since the same threads are many times as quick with a longer queue, which README.md doesn't
+suggest. Many senders do the like: 128 of them, with 16 million readings in 1,200 windows and four
+workers, took 20 s, and 2.6 s with the longer queue.
+
+### Gaps for the owner to decide
+README.md or NOTES.md allows each of these, but a user could be hurt.
+1. **A failure loses windows that had closed, too.** A feed added one reading in each of ten minutes
+   and then didn't catch a `Late`. None of the nine closed windows was published, in five runs of
+   five. The failure is reported, but README.md speaks only of losing the open ones. Should closed
+   windows still be published when it's a feed that failed?
+2. **A first reading from a clock that was reset costs all the rest.** With `max_jump: 5`, a reading
+   at time 3 made all 1,000 good ones after it, from 1,800,000,000 on, `TooEarly`. The example's
+   feed doesn't start with `advance_to`, so it would skip them all and succeed. It would also do so
+   after a real silence, where one of ten minutes cost all 900 later readings. Should the example
+   call `advance_to`, since callers will copy it?
+3. **Nothing limits the empty windows.** With `publish_empty` and `max_jump: 5`, two senders whose
+   times were 57 years apart, as after a reset to 1970, gave 30 million calls of `publish`. Without
+   `max_jump`, one reading a year ahead gave 525,599 empty windows. Should a gap have a limit?
+4. **A clock that's wrong by less than `max_jump` can cost nearly everything.** With `max_jump: 5`
+   and one reading in 1,000 four minutes ahead, 18,981 of 20,000 were `Late`. That's as many as with
+   no limit. With `publish_empty`, a minute whose readings were all lost that way is published as
+   empty, so it looks like an outage. Should a window say how many readings were refused?
+5. **Two kinds of outage still look like a stuck stage.** With `publish_empty`, nothing is published
+   if the link is down from the start, even though the feed calls `advance_to` each minute, as after
+   a restart during an outage. Nor is anything while one feed of two doesn't call it.
+6. **Speed can be much worse than "three or four times as long".** With `heavy_per_mille: 1`, 900
+   equal towers and 1,000 readings a window, 20 million readings took 7.6 s, and 0.5 s with the
+   default. Stragglers over 5,000 open windows took 1.5 µs each with 4 workers, and 7 µs with 16.
+
+Two gaps that the owner has settled are still as described. A stadium stayed heavy for over 200
+windows once traffic fell to 300 readings a window. With 16 senders of 5,000 readings a window, the
+busiest of four workers had 43% to 66% of them.
+
+### What else was tried, and was right
+- **6,000 random plans and feeds,** with 250 million readings, against a plain count that was
+  written for this review. They mixed grace, `max_jump`, `publish_empty`, `advance_to`, silences,
+  heavy keys that change, keys that churn, and the least and greatest times, keys, values and
+  limits. Every row, empty window, `Late` and `TooEarly` matched.
+- **Each of those again** without its refused readings, in other slices, with other queues and
+  mergers, and with `publish_empty` flipped. The windows with readings were the same, loads too.
+- **3,000 stops** by a failing feed, a failing `publish` or a deadline, with feeds that ignore
+  `Stopped`. Each was reported as the right failure, and no window was short or out of turn.
+- **Times and memory, changing one setting at a time,** with strided keys, a million keys, wide
+  values, a slow `publish` and a million open windows. Memory didn't grow with a longer run behind a
+  slow `publish`. The match day takes about 1 s with each of README.md's settings.
+- **README.md's example,** added to a new program. It prints what's shown.
