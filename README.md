@@ -189,75 +189,84 @@ in memory, with one sender and three workers. These are millions of readings a s
 Spreading helps only while a worker is the slowest part.
 
 ## What's proved and what's tested
-The routing, counting and merging within each thread are proved, fast paths included. How the
-threads are joined up is tested. The proofs hold for every input, and are about calls that return,
-so they don't rule out a panic, a hang or a needless `Stopped`.
+The routing, counting and merging within each thread are proved, fast paths included. Passing things
+from one thread to the next is only tested, and so is every rule about the stage as a whole. The
+proofs hold for every input, and are about calls that return, so they don't rule out a panic, a hang
+or a needless `Stopped`.
 
 ### Proved
-**Totals are exact.** That's each key's count, sum, minimum and maximum.
-- A sender takes each reading once, for the window that its time is in. Until it finishes or is
-  stopped, it tells the workers that a window has closed just when its latest time is `grace` past
-  that window's end, and then has none of that window's readings left to send.
+What's said of a sender is proved of `add_all` and `advance_to`. `add` just calls `add_all`.
+
+**Each thread's part of the totals is exact.** That's each key's count, sum, minimum and maximum.
+- A sender takes each reading once, for the window that its time is in.
+- Until its `feed` returns or it's stopped, a sender closes a window just when its latest time is
+  `grace` past that window's end. It then has none of that window's readings left to send.
 - It takes no reading for a window that it has closed, and calls only such a reading `Late`, so
-  never one that's within `grace` of its latest time. It has then taken just those before it.
+  never one that's within `grace` of its latest time.
 - No reading moves a sender that knows the time on by more than `max_jump` windows, and only one
-  that would is refused as `TooEarly`. The sender has then taken just the readings before it, and
-  has the latest time that they led to. If it was first in its slice, the sender hasn't changed at
-  all.
-- A worker adds each batch to its window's totals exactly, and changes no other window's. That holds
-  as keys get cells, cells fill up, and the directory that finds them is rebuilt or dropped. Its
-  report on a window has just those totals.
+  that would is refused as `TooEarly`. If that's first in its slice, the sender doesn't change.
+- After `Late` or `TooEarly`, the sender has taken just the readings before that one, and has the
+  latest time that they led to.
+- A worker adds each batch to its window's totals exactly, and changes no other window's. Its report
+  on a window has just those totals.
 - Merging the workers' reports adds them up exactly. The window's rows are in order of key, with one
   for each key that's in a report, and `Window.row` finds it.
 
-**Only heavy keys are spread.**
-- A review finds a key heavy only if its share of that sender's samples is over the threshold, or
-  over half of that if it was heavy already. Where the plan lets keys spread, it's sure to if the
-  share is over nine eighths of the threshold, or five eighths for one that was heavy.
-- The sketch's estimate is never too high, and is low by at most `samples / (counters + 1)`.
-- A sender reviews after each `review_every` readings, and then routes by that review. A reading,
-  straggler or not, goes in a heavy key's batch just if its key is heavy when it's taken. Any other
-  goes to its key's home.
-- A heavy key's batch goes to the least loaded of its candidates, by that sender's own count of what
-  it has sent. They're among the first `max_spread` workers from its home on, for every sender.
-- A sender sends a key in the kind of batch that gets cells only to its home, and a worker has cells
-  only for keys that came in such a batch. So no two workers have a cell for one key.
+**Only keys that are heavy in a sender's samples are spread.** A key's *home* is the one worker that
+holds it otherwise.
+- A sender reviews its samples after each `review_every` readings, and then routes by that review.
+- A review finds a key heavy only if its share of the samples is over the threshold, or over half of
+  that if it was heavy already. Where the plan lets keys spread, it's sure to if the share is over
+  nine eighths of the threshold, or five eighths for one that was heavy.
+- The sketch that counts the samples never counts a key too often. With n counters, it's short by
+  at most `samples / (n + 1)`.
+- A reading, straggler or not, goes in a heavy key's batch just if its key is heavy when it's taken.
+  Any other is routed to its key's home.
+- A heavy key's batch is routed to the least loaded of the workers that it's spread over, by that
+  sender's own count. For every sender, those are among the first `max_spread` from its home on.
+- A worker makes a *cell*, its compact form of a key's totals, only for a key that came in an
+  ordinary batch, and those are routed only to the key's home.
 
-**Windows close in full, or not at all.**
-- A thread's inbox closes a window exactly when every source has reported on it. It doesn't lose or
-  repeat what it accepts, or deliver anything for a window that it has already reported closed.
-- Asked for the windows that have closed, a worker's ledger reports each open one among them, oldest
+**A thread closes a window only when all of its sources have.** A worker's sources are the senders,
+a merger's are the workers, and the publisher's are the mergers.
+- A thread's queue closes a window just when it has heard from every source that it's closed. It
+  doesn't lose or repeat what it accepts, or deliver anything for a window after closing it.
+- Asked for the windows that have closed, a worker reports on each that it has readings for, oldest
   first, and forgets it.
 - Once a sender has failed with `Stopped`, it sends nothing more and closes no more windows.
 
-**Empty windows fill just the gaps.** The publisher's lineup decides whose turn it is, from what
-it's told of which windows have closed and ended.
-- It gives out windows oldest first, each once, only when closed, and holds none back whose turn has
-  come. With `publish_empty`, each is the very next window after the one before.
-- It never passes over a window whose totals it has, or calls that one empty. It gives an empty one
-  only with `publish_empty`, never as the first, and only if that has ended or a later one with
-  totals has closed.
+**Empty windows fill just the gaps,** if the publisher is rightly told which have closed and ended.
+- Windows get their turns oldest first, each once, and only when closed. None is held back whose
+  turn has come. With `publish_empty`, each is the very next window after the one before.
+- A window whose totals have reached the publisher is never passed over, or called empty.
+- An empty window gets a turn only with `publish_empty`, never as the first, and only if it has
+  ended or a later one with totals has closed.
 - An empty window has its own start, no rows, a load of 0 for each worker and no duplicated rows.
 - The windows that a sender counts as ended are just those whose end its latest time has reached.
 
-**Some of the limits on memory.** An inbox never holds more than `queue_size`, and takes nothing
-from more than `max_open_windows` ahead, besides the windows that it allows for the grace. A batch
-never has more than `batch_size` readings, a sender holds back no more stragglers than would fill a
-batch for each worker, and the sketch never outgrows its size. A sender asks for a spare batch back
-for each one that it sends.
+**Some of the limits on memory.**
+- A queue never holds more than `queue_size`, and takes nothing from more than `max_open_windows`
+  ahead, besides the windows that it allows for the grace.
+- A batch never has more than `batch_size` readings, and the sketch never outgrows its size.
+- A sender holds back no more stragglers than would fill a batch for each worker. For each batch
+  that it sends, it asks for a used one back.
 
 ### Checked on every call
-These would be bugs in the stage, and each is a panic:
-- A source sends something behind its own marker.
+The proofs rely on these never happening. Each would be a bug in the stage, and is a panic:
+- A thread sends something for a window that it has said is closed.
 - Two workers' reports have a cell for the same key.
 - The publisher gets a window twice, or after that window's turn.
 
 ### Only tested
-- **The joins between the proved parts.** That's setting each thread up from the plan, that what's
-  sent reaches the right mailbox, and the loops in roles.stet that pass on what arrives. So it's
-  tested, and not proved, that the whole stage publishes each window once with the plain totals.
-  It's compared with a plain count under many simulated orders of threads, both on tiny loads and on
-  ones that reach the fast paths, and on up to 256 real threads.
+- **That the whole stage publishes each window once, with the plain totals.** It's compared with a
+  plain count under many simulated orders of threads, both on tiny loads and on ones that reach the
+  fast paths, and on up to 256 real threads. The proofs leave out these joins:
+  - that each thread is set up from the plan
+  - that what a thread sends arrives, at the right thread, and that all of the threads after it hear
+    when it closes a window
+  - that each thread passes on what arrives
+  - that a sender sends all that it still holds when its `feed` returns, before it closes its last
+    windows
 - **Stopping and waiting:** that a failure, a panic or a cancel is reported and stops every thread,
   that a `feed` with another stage's mailboxes loses nothing silently, and that nothing deadlocks,
   whatever the grace. That a window is published as soon as every sender has closed it.
@@ -270,7 +279,7 @@ These would be bugs in the stage, and each is a panic:
   test/steady_memory.stet compares the peak memory of short and long days.
   test/many_stragglers.stet does so for few and many readings in two open windows, and
   test/long_silence.stet for a short and a long silence.
-- **How well it balances:** that the samples are a fair draw from the readings, how many candidates
-  a heavy key gets, that loads fade at each review, and that homes are even. The router and the
-  sketch are also compared with plain versions of themselves.
+- **How well it balances:** that the samples are a fair draw from the readings, how many workers a
+  heavy key is spread over, that loads fade at each review, and that homes are even. The router and
+  the sketch are also compared with plain versions of themselves.
 - The `loads` and `duplicated_rows` of a window that had readings.
