@@ -73,3 +73,77 @@ busiest of four workers had 43% to 66% of them.
   values, a slow `publish` and a million open windows. Memory didn't grow with a longer run behind a
   slow `publish`. The match day takes about 1 s with each of README.md's settings.
 - **README.md's example,** added to a new program. It prints what's shown.
+
+## 2027-01-09, of b843ca2
+This one looked where the first didn't: at how well loads balance, at live feeds, and at the stage
+inside a larger program. No wrong total was found. There's one new bug, which is about balance. The
+code hasn't changed, so the bug and the gaps above still stand. The callers aren't committed.
+
+### Bug: with a low `review_every`, a heavy key keeps going to the busiest worker
+**Input.** `Plan { window_length: 60_000, review_every: 100 }`, so one sender and four workers.
+The feed is an hour of demo/traffic.stet's `Network { towers: 50, packets_per_minute: 20_000 }`,
+as `packets(0, minute, 70)` for each minute. `threaded.count` in bench/ runs it. README.md says to
+lower `review_every` for light traffic, and gives no least value.
+
+**Right answer.** About 5,000 readings on each worker in each window. SPEC.md and rule 4 of NOTES.md
+send each of a heavy key's batches to the least loaded candidate, and README.md says that's by the
+sender's count of what it has sent. All four workers are candidates. README.md's warning is about
+senders with a batch or so in a window, and this one sends some 200 of the stadium's.
+
+**What it did.** The last window's loads were 1,750, 1,963, 14,322 and 1,965. The stadium was heavy
+and the totals were right, but one worker had 69% to 74% of every window from the third on, which is
+nearly as much as with spreading off. Milder settings do it too. This is the busiest worker's share
+of a window, on average, with the same traffic at other sizes:
+
+| Towers | Readings a minute | Workers | `review_every` | Busiest | With the default | With `max_spread: 1` |
+|-:|-:|-:|-:|-:|-:|-:|
+| 50 | 20,000 | 4 | 100 | 72% | 30% | 79% |
+| 50 | 20,000 | 4 | 500 | 54% | 30% | 79% |
+| 50 | 20,000 | 4 | 1,000 | 40% | 30% | 79% |
+| 100 | 100,000 | 16 | 1,000 | 39% | 9% | 72% |
+| 2,000 | 100,000 | 16 | 1,000 | 18% | 10% | 72% |
+| 100 | 1,000,000 | 32 | 5,000 | 22% | 5% | 71% |
+
+`heavy_per_mille` was `200 / workers`, as README.md advises. With `batch_size: 256` as well, the
+rows came down to 29%, 26%, 26%, 7%, 7% and 5%.
+
+### More gaps for the owner to decide
+README.md or NOTES.md allows each of these, but a user could be hurt.
+
+7. **A restart publishes one window twice, each time short, with nothing to show it.** A feed of one
+   reading a second returned at 90 s, and a new stage took the rest. Both published window 60, with
+   a count of 30. A `publish` that saves by `start` would keep half of that minute. Should a window
+   say that it was cut short, or should README.md warn of this?
+8. **One quiet link can hold up the healthy one indefinitely.** With the example's plan and
+   `add_skipping`, one of two links was silent for ten minutes and then came back. Its 4,800 later
+   readings were skipped, as in gap 2. But the other sender also stuck in `add_all` at minute 19,
+   and only nine of 100 windows came out, until my deadline. With no `max_jump`, a thread that dealt
+   one stream to two senders by short queues deadlocked when one's towers were quiet for 30 minutes.
+   README.md says that the others wait, but not that they may never resume. Should the example call
+   `advance_to`, or a long wait be reported?
+9. **A feed's own timeout can stop the whole stage, at random.** A feed has to call `advance_to` as
+   time passes. Mine added readings inside `tasks.within(100ms, …)`, and called it between those.
+   Four of 15 ten-second runs ended with `Stopped`, though the stage was nearly idle and nobody had
+   canceled it. Should README.md say to put a timeout around the read alone, and never around `add`?
+10. **A feed's failure can cut a call of `publish` short.** One wrote a closed window row by row, and
+    an uncaught `Late` canceled it after 23 or 24 of 100 rows, in six runs of six. Only `Late` was
+    reported. README.md warns of this for "a cancel", which reads as the caller's own. Should that
+    call be let finish?
+11. **`max_jump` doesn't limit a clock that runs fast.** With `max_jump: 5`, one tower's clock gained
+    three minutes each minute. It led the sender 266 windows ahead, and 5,339 of 6,090 readings were
+    refused. README.md says that good readings are `Late` "until they catch up", and here they never
+    do. Should a feed be able to give a trusted time that the limit counts from?
+
+### What else was tried, and was right
+- **One stage fed by another,** minutes into hours, with both running at once. The sums matched.
+- **All of a stage's roles as tasks on one thread.** The windows were the same, loads included.
+- **A real clock,** with 50 ms windows, a grace, two senders and silences, for 20 s. All 401 windows
+  came, none more than 2 ms after it closed, and the process used 2% of a core.
+- **10,000 stages in a row** in one process. Each gave the same windows, and memory stayed at 14 MB.
+- **Five billion readings in one window,** 4.5 billion of them one key's. Its totals were exact.
+- **One to 30 stadiums among towers of uneven sizes,** on 4 to 16 workers, with and without a grace,
+  and with the default `review_every`. The totals matched. The busiest worker had at most 1.2 times
+  a fair share with up to five stadiums, and 1.6 times with 30. With each minute's readings sorted by
+  tower, one stadium left the busiest of four with 25% to 36% on average.
+- **A build without AVX-512,** of test/same_answers.stet and test/real_threads.stet, and the demo,
+  which prints what README.md shows.
