@@ -15,7 +15,15 @@ fn Shelf.all(self) -> List<Window> { @windows }
 
 // The test provides Mailboxes, since `feed` uses the providers from where it's written.
 pub fn run<E: Copy>(plan: Plan, feed: concurrent fn(edit Sender) fails E | Stopped) {
-  cores.each(plan.threads(), thread => heavykeys.run_thread(thread, feed, Published.put))
+  run_with(plan, feed, Published.put)
+}
+
+pub fn run_with<E: Copy>(
+  plan: Plan,
+  feed: concurrent fn(edit Sender) fails E | Stopped,
+  publish: concurrent fn(take Window) fails E,
+) {
+  cores.each(plan.threads(), thread => heavykeys.run_thread(thread, feed, publish))
 }
 
 pub fn published_totals() -> List<(Int, List<Row>)> {

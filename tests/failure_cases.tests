@@ -1,0 +1,101 @@
+// Examples of what's published when a feed fails, with their answers written out.
+import heavykeys { Late, Mailboxes, Plan, Reading, Row, Sender, Time, Window, mailboxes }
+import sim
+import tasks
+import ./harness { Published, Shelf, plain_totals, published_totals, run, run_with }
+
+const plan = Plan { window_length: 60 }
+
+locked port Diary = Pages { write, lines }
+
+type Pages { written: List<Text> = [] }
+
+fn Pages.write(edit self, take line: Text) { @written.push(line) }
+
+fn Pages.lines(self) -> List<Text> { @written }
+
+with Published = Shelf.new(), Diary = Pages {}, Mailboxes = mailboxes(plan)
+
+data Broken {}
+
+fn reading(time: Time, key: Int, value: Int) -> Reading { Reading { time, key, value } }
+
+// The row of a key that had one reading.
+fn only(key: Int, value: Int) -> Row { Row { key, count: 1, sum: value, min: value, max: value } }
+
+fn ten_minutes_and_a_late_one(edit sender: Sender) {
+  for minute in 0..10 { sender.add(reading(60 * minute, 1, 1)) }
+  sender.add(reading(0, 1, 1))
+}
+
+fn save_in_a_second(take window: Window) {
+  Diary.write("saving {window.start}")
+  if tasks.sleep(1s) is :woke { Published.put(window) }
+}
+
+test "the windows that a feed closed before it failed are published, and its open one isn't" {
+  expect simulate(only: [], () => run(plan, ten_minutes_and_a_late_one)) fails Late { time: 0, .. }
+  expect published_totals() == plain_totals(60, List.filled_by(9, at => reading(60 * at, 1, 1)))
+}
+
+test "so are the empty windows that it had closed, but not those in its grace" {
+  filled = Plan { ..plan, grace: 100, publish_empty: true }
+  with Mailboxes = mailboxes(filled) {
+    expect simulate(only: [], () => run(filled, (edit sender) => {
+      sender.add(reading(5, 1, 10))
+      sender.advance_to(250)
+      fail Broken {}
+    })) fails Broken {}
+  }
+
+  expect published_totals() == [(0, [only(1, 10)]), (60, [])]
+}
+
+test "just the windows that both senders had closed are published, and a quiet one isn't awaited" {
+  two = Plan { ..plan, senders: 2, mergers: 3 }
+  began = Clock.monotonic()
+  with Mailboxes = mailboxes(two) {
+    expect simulate(
+      only: [],
+      () => run_with(two, (edit sender) => {
+        if sender.index == 0 {
+          sender.add_all([
+            reading(5, 1, 10),
+            reading(65, 1, 1),
+            reading(125, 1, 1),
+            reading(185, 1, 1),
+          ])
+          Diary.write("added")
+          _ = tasks.sleep(1h)
+        } else {
+          sender.add(reading(5, 1, 2))
+          sender.advance_to(120)
+          while not Diary.lines().has("added") { _ = tasks.sleep(1ms) }
+          fail Broken {}
+        }
+      }, save_in_a_second),
+    ) fails Broken {}
+  }
+
+  expect published_totals().map(((start, rows)) => (start, rows[0].sum)) == [(0, 12), (60, 1)]
+  expect Clock.monotonic() - began < 1m
+}
+
+test "a deadline cuts the last windows short, and the feed's failure is still the one reported" {
+  sim.set_max_delay(0ms)
+  expect simulate(only: [], () => tasks.limit_waits(2500ms, () => {
+    run_with(plan, ten_minutes_and_a_late_one, save_in_a_second)
+  })) fails Late { time: 0, .. }
+
+  expect Diary.lines() == ["saving 0", "saving 60", "saving 120"]
+  expect published_totals() == [(0, [only(1, 1)]), (60, [only(1, 1)])]
+}
+
+test "so does a failure to publish one of them" {
+  expect simulate(only: [], () => run_with(plan, ten_minutes_and_a_late_one, window => {
+    save_in_a_second(window)
+    if window.start == 120 { fail Broken {} }
+  })) fails Late { time: 0, .. }
+
+  expect Diary.lines() == ["saving 0", "saving 60", "saving 120"]
+}
