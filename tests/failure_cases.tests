@@ -99,3 +99,27 @@ test "so does a failure to publish one of them" {
 
   expect Diary.lines() == ["saving 0", "saving 60", "saving 120"]
 }
+
+test "a feed's failure lets a save that's under way write all of its rows" {
+  expect simulate(
+    only: [],
+    () => run_with(
+      plan,
+      (edit sender) => {
+        sender.add_all(List.filled_by(100, key => reading(5, key, 1)))
+        sender.add(reading(65, 1, 1))
+        _ = tasks.sleep(50ms)
+        sender.add(reading(6, 1, 1))
+      },
+      window => {
+        for row in window.rows {
+          Diary.write(
+            if tasks.sleep(2ms) is :woke { "{window.start}: {row.key}" } else { "canceled" }
+          )
+        }
+      },
+    ),
+  ) fails Late { time: 6, .. }
+
+  expect Diary.lines() == List.filled_by(100, key => "0: {key}")
+}
