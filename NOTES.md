@@ -33,6 +33,8 @@ None.
 15. With `publish_empty`, each published window starts exactly `window_length` after the one before.
 16. The windows that had readings are the same with `publish_empty` as without it, loads included,
     and the match day is as fast.
+17. A feed's failure loses no window that every sender had closed, empty or not, and cancels no call
+    of `publish`. It never publishes a window that's still open, or waits for a feed to close more.
 
 ## Other rules
 - A sender judges shares from a sample of its readings since its last review. So a key near the
@@ -45,6 +47,8 @@ None.
 - For that rule and for `max_open_windows`, a sender gets `grace / window_length` more windows,
   rounded up, since that's the most that a grace keeps open.
 - Once a sender has failed with `Stopped`, it closes no more windows, even if `feed` catches that.
+- A time limit that a `feed` sets inside itself isn't the stage's deadline. If it cuts `add` short,
+  that feed has failed with `Stopped`, and the closed windows are still published.
 - A cancel or a deadline during the last call of `publish` is reported as `Stopped`, even if that
   call did all of its work.
 - It's a panic to run a thread twice with one set of mailboxes, or with a number outside the plan.

@@ -73,9 +73,8 @@ fn main() {
   call `sender.advance_to(time)` as time passes, or the others will wait for it too.
 - **One `with` has to cover both `feed` and `run_thread`,** as it does above. A `feed` uses the
   mailboxes from where you write or name it, and it's a panic if it sends with another stage's.
-- **The first failure stops every thread,** and is the one that's reported. A cancel or a deadline
-  is reported as `Stopped`. The windows that were published by then are complete, though a cancel
-  may have cut short the call of `publish` that was under way.
+- **The first failure stops the stage,** and is the one that's reported. If it's a feed's, the
+  windows that had closed are published first. See Stopping.
 - **"Least loaded" is by the sender's own count** of what it has sent, so that loads repeat. Senders
   with only a batch or so in each window tend to pick the same worker, and a lower `batch_size`
   cures that. With 16 senders of 5,000 readings a window, 70% of them one tower's, the busiest of
@@ -148,6 +147,26 @@ heard between any two, but each is a call of `publish`. With minute windows, one
 clock that's a year ahead gives half a million. So set `max_jump`, start each feed by calling
 `advance_to` with the real time, and never pass that a far-off time just to close the windows.
 `max_jump` doesn't limit the gap between one sender's time and another's.
+
+### Stopping
+However a stage stops, each window that it published is complete, and none before it was left out.
+
+| What happens | What's still published | A call of `publish` that's under way |
+|-|-|-|
+| Every `feed` returns | Every window | Finishes |
+| A `feed` fails | Each window that every sender had closed, in turn, empty ones included | Finishes |
+| `publish` fails | Nothing more | Has ended |
+| A cancel or a deadline | Nothing more | Is canceled |
+| A panic | Nothing more | May be cut short |
+
+A feed's failure is reported only once those last windows are out, so it waits for a slow `publish`,
+but never for another feed to close more. Any window that a sender still had open is lost. The other
+feeds get `Stopped` when they next send a batch or close a window, and `cores.each` cancels their
+waits when the failure is reported.
+
+The last three kinds stop everything at once, even while those windows are going out, and closed
+ones may be lost. A cancel or a deadline is reported as `Stopped`, unless a failure came first. A
+panic ends the program, unless you contain it, and then `tasks.isolated` reports it in any case.
 
 ## The demo
 `stet build demo/main.stet -o tmp/demo && tmp/demo` simulates a match day, without spreading and
@@ -269,7 +288,8 @@ The proofs rely on these never happening. Each would be a bug in the stage, and 
     windows
 - **Stopping and waiting:** that a failure, a panic or a cancel is reported and stops every thread,
   that a `feed` with another stage's mailboxes loses nothing silently, and that nothing deadlocks,
-  whatever the grace. That a window is published as soon as every sender has closed it.
+  whatever the grace. That a window is published as soon as every sender has closed it, and that a
+  feed's failure loses no closed window and cancels no call of `publish`.
 - **That the publisher is rightly told which windows have ended,** and so that the whole stage
   publishes just the empty windows that it should, each as soon as it closes. That's compared with
   the plain rules after each step of two senders. That `publish_empty` changes no other window.

@@ -64,9 +64,11 @@ Stopped is Shown {
 // plan has `publish_empty`, the empty ones after the first of those take their turns too, as far as
 // the last that has ended by some sender's latest time.
 //
-// If any thread fails, panics or is canceled, they all stop, and just that one reports it. The
-// windows that were published by then are complete, and no others are published. A stop during the
-// last call of `publish` is reported too, since that call may have been cut short.
+// If a `feed` fails, the windows that every sender had closed are still published, and then the
+// threads stop. They stop at once if `publish` fails, or any thread panics or is canceled, even
+// while those windows are going out. Just the first thread to fail reports it, and every window
+// that was published is complete. A stop during the last call of `publish` is reported too, since
+// that call may have been cut short.
 pub fn run_thread<E>(
   thread: Int,
   feed: fn(edit Sender) fails E | Stopped,
@@ -75,8 +77,11 @@ pub fn run_thread<E>(
   plan = Mailboxes.occupy(thread)
   duty = Duty { threads: plan.threads() }
   run_role(plan, thread, feed, publish) catch problem {
+    is_from_feed = thread < first_worker(plan) and not tasks.is_canceled()
+    is_first = if is_from_feed { wind_down(plan, thread) } else { shut_all(plan.threads()) }
+
     // The other threads' failures follow from the first, and could hide it.
-    if shut_all(plan.threads()) { fail problem }
+    if is_first { fail problem }
   }
 
   duty.cancel_cleanup()

@@ -19,7 +19,18 @@ pub port Mailboxes {
   internal note_ended(thread: Int, through: Int)
   internal ended_through(thread: Int) -> Int
 
-  // Makes `offer`, `mark` and `collect` fail from now on. Returns false if they already did.
+  // A feed that has returned has closed every window, though its sender has yet to send the last.
+  internal note_returned(thread: Int, source: Size) fails Stopped
+
+  // Makes `offer` and `mark` fail from now on, except for senders whose feeds have returned.
+  // Returns false if the mailbox was already winding down or shut.
+  internal wind_down(thread: Int) -> Bool
+  internal closed_by_feeds(thread: Int) -> Int
+
+  // Makes `collect` fail once the windows up to `through` have been delivered.
+  internal stop_after(thread: Int, through: Int)
+
+  // Makes `offer`, `mark` and `collect` fail from now on. It returns what `wind_down` would.
   internal shut(thread: Int) -> Bool
   internal is_shut(thread: Int) -> Bool
 }
@@ -31,7 +42,19 @@ pub locked type Mailbox {
   spares: Spares = Spares.new(),
   last_ended: Int = no_window,
   is_occupied: Bool = false,
-  is_shut: Bool = false,
+  returned: Set<Int> = Set(),
+  last_wanted: Int = last_window,
+  phase: Phase = :running,
+}
+
+type Phase = running | winding_down | shut
+
+fn Mailbox.hears(self, source: Size) -> Bool {
+  match @phase {
+    :running => true
+    :winding_down => @returned.has(source)
+    :shut => false
+  }
 }
 
 type Contents = readings(Batch) | partial(Report) | whole(Merged)
@@ -90,14 +113,14 @@ pub Mailbox is Mailboxes {
 
   fn offer(edit self, _thread: Int, take parcel: Parcel<Contents>) -> Parcel<Contents>?
       fails Stopped uses tasks {
-    if @is_shut { fail Stopped {} }
+    if not @hears(parcel.source) { fail Stopped {} }
     refused = @inbox.offer(parcel)
     if refused is not none or @inbox.is_worth_collecting() { @address.has_mail.wake_all() }
     refused
   }
 
   fn mark(edit self, _thread: Int, source: Size, through: Int) fails Stopped uses tasks {
-    if @is_shut { fail Stopped {} }
+    if not @hears(source) { fail Stopped {} }
     closed_before = @inbox.closed_through
     @inbox.mark(source, through)
     if @inbox.closed_through > closed_before {
@@ -107,7 +130,7 @@ pub Mailbox is Mailboxes {
   }
 
   fn collect(edit self, _thread: Int) -> Delivery<Contents>? fails Stopped uses tasks {
-    if @is_shut { fail Stopped {} }
+    if @phase is :shut or @inbox.delivered_through >= @last_wanted { fail Stopped {} }
     delivery = try @inbox.collect()
     @address.has_room.wake_all()
     delivery
@@ -121,21 +144,59 @@ pub Mailbox is Mailboxes {
 
   fn ended_through(self, _thread: Int) -> Int { @last_ended }
 
+  fn note_returned(edit self, _thread: Int, source: Size) fails Stopped {
+    if not @hears(source) { fail Stopped {} }
+    @returned.add(source)
+  }
+
+  fn wind_down(edit self, _thread: Int) -> Bool uses tasks {
+    if @phase is not :running { return false }
+    @phase = :winding_down
+    @address.has_room.wake_all()
+    true
+  }
+
+  fn closed_by_feeds(self, _thread: Int) -> Int { @inbox.closed_without(@returned) }
+
+  fn stop_after(edit self, _thread: Int, through: Int) uses tasks {
+    @last_wanted = through
+    @address.has_mail.wake_all()
+  }
+
   fn shut(edit self, _thread: Int) -> Bool uses tasks {
     @address.has_mail.wake_all()
     @address.has_room.wake_all()
-    not replace(edit @is_shut, true)
+    replace(edit @phase, :shut) is :running
   }
 
-  fn is_shut(self, _thread: Int) -> Bool { @is_shut }
+  fn is_shut(self, _thread: Int) -> Bool { @phase is :shut }
 }
 
-// Stops all of a stage's threads. Of those that call this, it returns true for just the first.
+// Stops all of a stage's threads. Of those that call this or `wind_down`, just the first gets true.
 // Each of them shuts every mailbox, since a limit may have stopped the first one partway.
 fn shut_all(threads: Int) -> Bool {
   is_first = Mailboxes.shut(0)
   for thread in 1..threads { _ = Mailboxes.shut(thread) }
   is_first
+}
+
+// Stops the other feeds, and waits until the windows that all had closed have been published, or
+// the stage is stopped. Reporting a failure any sooner would have the caller cancel `publish`.
+fn wind_down(plan: Plan, thread: Int) -> Bool {
+  if not Mailboxes.wind_down(0) { return false }
+
+  // A sender may have told only some workers of a window. That one can't close now.
+  var closed = last_window
+  for worker in first_worker(plan)..first_merger(plan) {
+    _ = Mailboxes.wind_down(worker)
+    closed = min(closed, Mailboxes.closed_by_feeds(worker))
+  }
+
+  // The publisher then fails with `Stopped`, and shuts every mailbox as any thread would.
+  Mailboxes.stop_after(publisher(plan), closed)
+  _ = Mailboxes.address_of(thread).has_mail.wait_until(forever, () => Mailboxes.is_shut(thread))
+  _ = shut_all(plan.threads())
+  true
 }
 
 // A thread holds this until its work is done. If a panic or a limit ends just that thread, as in
@@ -225,6 +286,14 @@ fn Outlet.mark(edit self, through: Int) fails Stopped {
   @is_broken = true
   for address in @targets { Mailboxes.mark(address.checked_thread(), @source, through) }
   @is_broken = false
+}
+
+// Tells every target that this sender's feed has returned, so that they'll take the rest of its
+// readings even if another feed fails.
+fn Outlet.note_returned(edit self) fails Stopped {
+  // This closes nothing, but fails if the outlet couldn't go on to close its windows.
+  @mark(no_window)
+  for address in @targets { Mailboxes.note_returned(address.checked_thread(), @source) }
 }
 
 // Passes each of a thread's deliveries to `handle`, until the last window has closed.

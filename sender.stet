@@ -262,6 +262,7 @@ fn Sender.is_too_early(self, time: Time) -> Bool {
 // Closes every window.
 fn Sender.finish(take self) {
   var sender = self
+  sender.outlet.note_returned()
   sender.send_all()
   var outlet = take sender.outlet
   outlet.mark(last_window)

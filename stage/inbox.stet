@@ -26,7 +26,7 @@ pub type Inbox<T: Owned> {
   markers: List<Int>,
   parcels: List<Parcel<T>> = [],
   pub readonly closed_through: Int = no_window,
-  delivered_through: Int = no_window,
+  pub readonly delivered_through: Int = no_window,
 }
   // No window closes before every source has reported on it.
   claim every marker in @markers { @closed_through <= marker }
@@ -106,6 +106,23 @@ pub fn Inbox.mark(edit self, source: Size, through: Int) {
   var slowest = through
   for marker in @markers { slowest = min(slowest, marker) }
   @closed_through = slowest
+}
+
+// Returns what `closed_through` will be once the `finishing` sources have closed every window, if
+// the others close no more.
+pub fn Inbox.closed_without(self, finishing: Set<Int>) -> Int {
+  // It leaves out no window that has closed, and takes in none that one of the others has open.
+  claim result >= @closed_through
+  claim every source, marker in @markers { finishing.has(source) or result <= marker }
+  claim result == last_window
+    or any source, marker in @markers { not finishing.has(source) and result == marker }
+
+  var slowest = last_window
+  for source, marker in @markers {
+    if not finishing.has(source) { slowest = min(slowest, marker) }
+  }
+
+  slowest
 }
 
 // Takes everything that has arrived, or returns none if there's nothing new.

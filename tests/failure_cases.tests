@@ -1,5 +1,5 @@
 // Examples of what's published when a feed fails, with their answers written out.
-import heavykeys { Late, Mailboxes, Plan, Reading, Row, Sender, Time, Window, mailboxes }
+import heavykeys { Late, Mailboxes, Plan, Reading, Row, Sender, Stopped, Time, Window, mailboxes }
 import sim
 import tasks
 import ./harness { Published, Shelf, plain_totals, published_totals, run, run_with }
@@ -122,4 +122,64 @@ test "a feed's failure lets a save that's under way write all of its rows" {
   ) fails Late { time: 6, .. }
 
   expect Diary.lines() == List.filled_by(100, key => "0: {key}")
+}
+
+test "a feed that has returned has closed its windows, even if they're still waiting to be sent" {
+  tight = Plan { ..plan, senders: 2, workers: 1, queue_size: 1, max_open_windows: 1 }
+
+  // Some number of windows just fills the stage behind the slow `publish`, and leaves one to send.
+  readings = List.filled_by(each(1..12), minute => reading(60 * minute, 1, 1))
+  with Mailboxes = mailboxes(tight) {
+    expect simulate(
+      only: [],
+      () => run_with(
+        tight,
+        (edit sender) => {
+          if sender.index == 0 {
+            sender.add_all(readings)
+            Diary.write("returned")
+          } else {
+            sender.advance_to(10_000)
+            _ = tasks.sleep(1m)
+            fail Broken {}
+          }
+        },
+        window => {
+          _ = tasks.sleep(1h)
+          Published.put(window)
+        },
+      ),
+    ) fails Broken {}
+  }
+
+  if Diary.lines().has("returned") { expect published_totals() == plain_totals(60, readings) }
+}
+
+test "the other feeds hear of a failure while the last windows are still going out" {
+  two = Plan { ..plan, senders: 2 }
+  with Mailboxes = mailboxes(two) {
+    expect simulate(
+      only: [],
+      () => run_with(
+        two,
+        (edit sender) => {
+          sender.add(reading(5, 1, 1))
+          sender.advance_to(if sender.index == 0 { 60 } else { 600 })
+          _ = tasks.sleep(if sender.index == 0 { 2m } else { 1m })
+          if sender.index == 0 {
+            sender.add(reading(65, 1, 1))
+            expect sender.advance_to(600) fails Stopped {}
+            expect Published.all() == []
+          }
+
+          fail Broken {}
+        },
+        window => {
+          if tasks.sleep(1h) is :woke { Published.put(window) }
+        },
+      ),
+    ) fails Broken {}
+  }
+
+  expect Published.all().map(window => window.start) == [0]
 }

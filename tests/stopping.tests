@@ -147,14 +147,16 @@ test "a deadline that passes while the last windows are being saved is reported"
 }
 
 type Few = Int where 1 <= it <= 4
-type Cause = deadline_for_all | deadline_for_publisher | failed_feed
+type Deadline = for_all | for_publisher
+
+// If the feeds fail, that's half a minute before the deadline, which still stops the stage at once.
+data Cause { deadline: Deadline, do_feeds_fail: Bool }
 
 // Each window takes two minutes to publish, and the stop comes halfway through number `last`.
 fn stop_while_publishing(shape: Plan, cause: Cause, last: Int, end: Time = readings.size) {
   stop = 2m * last - 1m
   cores.each(shape.threads(), thread => {
-    has_deadline = cause is :deadline_for_all
-      or (cause is :deadline_for_publisher and thread == shape.threads() - 1)
+    has_deadline = cause.deadline is :for_all or thread == shape.threads() - 1
     tasks.limit_waits(
       if has_deadline { stop } else { forever },
       () => run_thread(
@@ -162,7 +164,7 @@ fn stop_while_publishing(shape: Plan, cause: Cause, last: Int, end: Time = readi
         (edit sender) => {
           sender.add_all(readings)
           sender.advance_to(end)
-          if cause is :failed_feed and tasks.sleep(stop) is :woke { fail Broken {} }
+          if cause.do_feeds_fail and tasks.sleep(stop - 30s) is :woke { fail Broken {} }
         },
         window => {
           Published.put(window)
@@ -185,7 +187,7 @@ test "a stop during any window is reported, and no later window is published" (
 ) {
   shape = Plan { ..plan, mergers, queue_size: room, max_open_windows: room }
   with Mailboxes = mailboxes(shape) {
-    if cause is :failed_feed {
+    if cause.do_feeds_fail {
       expect simulate(only: [], () => stop_while_publishing(shape, cause, last)) fails Broken {}
     } else {
       expect simulate(only: [], () => stop_while_publishing(shape, cause, last)) fails Stopped {}
@@ -215,7 +217,7 @@ test "a stop during an empty window ends a silence of any length" (cause: Cause,
   filled = Plan { ..plan, publish_empty: true }
   end = Int.max_value()
   with Mailboxes = mailboxes(filled) {
-    if cause is :failed_feed {
+    if cause.do_feeds_fail {
       expect simulate(
         only: [],
         () => stop_while_publishing(filled, cause, 4 + last, end),
@@ -291,4 +293,60 @@ test "however a thread ends early, the others end too, and only that one reports
   } else {
     complete_windows() == windows_before
   }
+}
+
+type Setback = publish_fails | publish_panics | feed_panics | feed_deadline | cancel
+
+// Each window takes two minutes to publish. Sender 1 fails halfway through the first, and the
+// setback comes halfway through the second.
+fn Setback.run_thread(self, thread: Int) {
+  limit = if self is :feed_deadline and thread == 0 { 3m } else { forever }
+  tasks.limit_waits(
+    limit,
+    () => run_thread(
+      thread,
+      (edit sender) => {
+        sender.add_all(readings)
+        _ = tasks.sleep(1m)
+        if thread == 1 { fail Broken {} }
+        _ = tasks.sleep(2m)
+        if self is :feed_panics { Mishap.crash.happen() }
+        _ = tasks.sleep(1h)
+      },
+      window => {
+        Published.put(window)
+        _ = tasks.sleep(1m)
+        if window.start == 2 and self is :publish_fails { Mishap.failure.happen() }
+        if window.start == 2 and self is :publish_panics { Mishap.crash.happen() }
+        _ = tasks.sleep(1m)
+      },
+    ),
+  )
+}
+
+test "after a feed has failed, any other stop ends the last windows at once, and isn't reported" (
+  setback: Setback,
+) {
+  sim.allow_panics(1)
+  roomy = Plan { window_length: 2, senders: 2 }
+  cancel_after = if setback is :cancel { 3m } else { 10h }
+  with Mailboxes = mailboxes(roomy) {
+    _ = simulate(
+      only: [],
+      () => tasks.race(
+        () => cores.each(roomy.threads(), thread => {
+          var has_reported = false
+          tasks.isolated(() => setback.run_thread(thread)) catch problem {
+            // A panic is reported by whatever contains it, and not by the stage.
+            has_reported = problem is not tasks.StopReport(_)
+          }
+
+          expect has_reported == (thread == 1)
+        }),
+        () => tasks.sleep(cancel_after),
+      ),
+    )
+  }
+
+  expect complete_windows() == 2
 }
