@@ -9,6 +9,9 @@ one worker. If it gets heavy, as a stadium's tower does, it's spread over severa
 Add it with `stet add DIR acme/heavykeys`, and write `may use tasks` under its entry in
 package.stet. Your program starts the threads, so the package needs no other rights.
 
+This example counts readings that are already at hand. **For a link that gives them as they happen,
+copy [A live feed](#a-live-feed) instead,** since this `feed` would never get past a silence.
+
 ```stet
 import acme/heavykeys { Late, Plan, Reading, Sender, Stopped, TooEarly, Window }
 import cores
@@ -70,7 +73,7 @@ fn main() {
 - **Set `max_jump`,** or one reading from a bad clock can make all the rest `Late`. See below.
 - **Set `publish_empty` to be told of silent windows,** which are otherwise left out. See below.
 - **A window waits for every sender,** for as long as it takes. One that has nothing to send has to
-  call `sender.advance_to(time)` as time passes, or the others will wait for it too.
+  call `sender.advance_to(time)` as time passes, as the live feed does, or the others will wait too.
 - **One `with` has to cover both `feed` and `run_thread`,** as it does above. A `feed` uses the
   mailboxes from where you write or name it, and it's a panic if it sends with another stage's.
 - **The first failure stops the stage,** and is the one that's reported. If it's a feed's, the
@@ -95,6 +98,87 @@ fn main() {
 | `grace` | 0 | How long after a window's end it still takes readings, in the unit of your times |
 | `max_jump` | no limit | The most windows that one reading can move its sender on by |
 | `publish_empty` | false | Whether windows that had no readings are published too |
+
+### A live feed
+This is demo/live.stet, which is tested as it's shown here. Times are in seconds since 1970. It
+trusts the machine's clock, at the start and whenever a link has nothing new for a second, so
+windows keep coming out through a silence, and the link is counted again when it comes back.
+
+```stet
+import cores
+import acme/heavykeys { Plan, Reading, Sender, Stopped, Window }
+import tasks
+
+pub const plan = Plan { window_length: 60, senders: 2, workers: 4, grace: 2, max_jump: 5 }
+
+// `next_reading` waits for the next reading on the link with that number. It returns none if the
+// link has ended, or if the wait is interrupted.
+pub fn live_feed<E>(edit sender: Sender, next_reading: fn(Int) -> Reading? fails E) {
+  var latest = Clock.now().seconds(), waited = 0s
+  sender.advance_to(latest)
+  loop {
+    // The time limit is on the read alone. If it cut `add` short, that would stop the stage.
+    asked_at = Clock.monotonic()
+    outcome = tasks.within(1s, () => next_reading(sender.index))
+    waited += Clock.monotonic() - asked_at
+    now = Clock.now().seconds()
+    match outcome {
+      :whole(some(reading)) | :cut_short(some(reading)) => {
+        if try_to_add(edit sender, reading, now) and reading.time > latest {
+          latest = reading.time
+          waited = 0s
+        }
+      }
+      :whole(none) => return
+      :cut_short(none) => if tasks.is_canceled() { fail Stopped {} }
+    }
+
+    // The link is quiet, or has only bad clocks. One with a backlog doesn't keep us waiting, so
+    // this never makes its readings late.
+    if waited >= 1s {
+      sender.advance_to(now)
+      latest = max(latest, now)
+      waited = 0s
+    }
+  }
+}
+
+fn try_to_add(edit sender: Sender, reading: Reading, now: Int) -> Bool {
+  if reading.time > now + plan.grace {
+    Log.line("skipped: a reading for time {reading.time} is ahead of the clock")
+    return false
+  }
+
+  // The clock vouches for this time, however long a silence came before it.
+  sender.advance_to(reading.time)
+  sender.add(reading) catch problem {
+    if problem is Stopped(stopped) { fail stopped }
+    Log.line("skipped: {problem}")
+    return false
+  }
+
+  true
+}
+
+// Put your own link in place of this one, which has a reading every half second.
+fn pretend_link(link: Int) -> Reading? {
+  if tasks.sleep(500ms) is not :woke { return none }
+  Reading { time: Clock.now().seconds(), key: link, value: 1200 }
+}
+
+fn publish(window: Window) { Console.print("{window.start}: {window.rows}") }
+
+fn main() {
+  with heavykeys.Mailboxes = heavykeys.mailboxes(plan) {
+    cores.each(plan.threads(), thread => {
+      heavykeys.run_thread(thread, (edit sender) => live_feed(edit sender, pretend_link), publish)
+    })
+  }
+}
+```
+
+The machine's clock has to be right, and `grace` has to cover how long a reading takes to arrive.
+While it works through a backlog, this feed can't notice a clock that's ahead by less than that.
 
 ### Readings out of order
 A sender's *latest time* is the greatest among the readings that it has taken and its calls of
@@ -125,8 +209,8 @@ Readings can't tell a bad clock from a long silence, so the rule has limits:
   are `Late` until they catch up with a window that it has left open.
 - **So does a bad first reading.** A sender doesn't know the time until it has taken a reading or
   called `advance_to`, with any time, even 0. If you know the time, start by calling that.
-- **After a real silence, every reading is refused until the feed calls `advance_to`.** The example
-  would skip them all, so a feed that can go quiet has to call that, with a time that it trusts.
+- **After a real silence, every reading is refused until the feed calls `advance_to`.** The first
+  example would skip them all. The live feed calls it, with a time that it trusts.
 
 ### Silent windows
 With `publish_empty`, a window that had no readings is published too, if both of these hold:
@@ -302,4 +386,5 @@ The proofs rely on these never happening. Each would be a bug in the stage, and 
 - **How well it balances:** that the samples are a fair draw from the readings, how many workers a
   heavy key is spread over, that loads fade at each review, and that homes are even. The router and
   the sketch are also compared with plain versions of themselves.
+- **The live feed,** on simulated links with silences, bad clocks and a backlog.
 - The `loads` and `duplicated_rows` of a window that had readings.

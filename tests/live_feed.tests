@@ -1,11 +1,11 @@
 // README.md's live feed, on links whose readings come as the simulated time passes.
 import clock { FakeClock }
-import heavykeys { Mailboxes, Reading, Window, mailboxes }
+import heavykeys { Mailboxes, Reading, Stopped, mailboxes }
 import sim
 import system { FakeLog }
 import tasks
 import ../demo/live { live_feed, plan }
-import ./harness { Published, Shelf, plain_totals, published_totals, run_with }
+import ./harness { Published, Shelf, plain_totals, run_with }
 
 const dawn = 1_800_000_000
 
@@ -138,4 +138,18 @@ test "nor is a good reading lost while a slow save keeps the feeds from their li
 
   run_links(links, first_save: 2h)
   expect_good_readings_counted(links)
+}
+
+test "a deadline stops a feed whose link is quiet" {
+  link: List<Arrival> = [on_time(dawn, 1), on_time(dawn + 3600, 1)]
+  expect tasks.limit_waits(90s, () => run_links([link, link])) fails Stopped {}
+  expect Clock.now().seconds() < dawn + 100 and Published.all().size == 1
+}
+
+const readme: [u8] = embed "../README.md"
+const source: [u8] = embed "../demo/live.stet"
+
+test "README.md shows just the feed that's tested here" {
+  shown = source.replace("import heavykeys", "import acme/heavykeys")
+  expect readme.contains(concat(["```stet\n", shown, "```\n"]))
 }
