@@ -1,0 +1,45 @@
+// A heavy key's batches even out the workers' loads, however low `review_every` is.
+import heavykeys { Mailboxes, Plan, Reading, mailboxes }
+import ./harness { Published, Shelf, run }
+
+const stadium = 0
+
+// Returns the busiest worker's load in each window. `key_at` is given a window and a place in it.
+fn busiest_loads(
+  plan: Plan,
+  windows: Size,
+  readings: Size,
+  key_at: concurrent fn(Int, Int) -> Int,
+) -> List<Int> {
+  with Published = Shelf.new(), Mailboxes = mailboxes(plan) {
+    run(plan, (edit sender) => {
+      for window in 0..windows {
+        time = window * plan.window_length
+        sender.add_all(List.filled_by(readings, at => Reading {
+          time,
+          key: key_at(window, at),
+          value: 100,
+        }))
+      }
+    })
+
+    expect Published.all().map(window => window.loads.sum()) == List.filled(windows, readings)
+    Published.all().map(window => window.loads.max() else 0)
+  }
+}
+
+fn seven_in_ten(at: Int, towers: Int) -> Int {
+  if at % 10 < 7 { stadium } else { 1 + at / 10 % towers }
+}
+
+test "four workers share 20,000 readings a window" {
+  plan = Plan { window_length: 60, review_every: each(100, 500, 1000) }
+  loads = busiest_loads(plan, 60, 20_000, (_, at) => seven_in_ten(at, 50))
+  expect (loads[2..].max() else 0) <= 6500
+}
+
+test "16 workers share 100,000 readings a window" {
+  plan = Plan { window_length: 60, workers: 16, heavy_per_mille: 12, review_every: 1000 }
+  loads = busiest_loads(plan, 15, 100_000, (_, at) => seven_in_ten(at, 100))
+  expect (loads[2..].max() else 0) <= 10_000
+}
