@@ -35,12 +35,16 @@ None.
     and the match day is as fast.
 17. A feed's failure loses no window that every sender had closed, empty or not, and cancels no call
     of `publish`. It never publishes a window that's still open, or waits for a feed to close more.
+18. A heavy key's batches even out the workers' loads, however low `review_every` is.
 
 ## Other rules
 - A sender judges shares from a sample of its readings since its last review. So a key near the
   threshold may fall on either side, and a change can take two reviews to be noticed.
 - A heavy key's candidates are its home worker and the ones after it. There are four times its share
   of the workers, rounded up, and at least two, as far as `workers` and `max_spread` allow.
+- A sender's count of each worker's load is halved at a review, once 65,536 readings have been
+  reviewed since it last was. It's halved at a window's end if those would fill two batches for each
+  worker, where a batch is `batch_size` or `review_every`, whichever is less.
 - The same readings and plan always give the same totals and loads, however the threads are timed.
 - A thread that's more than two windows ahead of the slowest of its kind can fill only a quarter of
   `queue_size`, rounded up, before it waits for the queue to be emptied.

@@ -91,7 +91,7 @@ fn main() {
 | `senders`, `workers`, `mergers` | 1, 4, 1 | Threads of each kind, up to 255 in all |
 | `heavy_per_mille` | 50 | A key is heavy above this many thousandths of one sender's readings, and has cooled at half of that. Senders don't pool their counts. With many workers, set it to about `200 / workers` |
 | `max_spread` | all | The most workers that hold one key. 1 turns spreading off |
-| `review_every` | 65,536 | A sender decides what's heavy after each run of this many readings, however long that takes, so lower it for light traffic |
+| `review_every` | 65,536 | A sender decides what's heavy after each run of this many readings, however long that takes, so lower it for light traffic. With only a handful, chance decides what's heavy |
 | `batch_size` | 4,096 | The most readings that go to a worker at once |
 | `queue_size` | 16 | The most batches that queue for a thread |
 | `max_open_windows` | 8 | How many windows a thread can send ahead of the slowest of its kind, besides those that `grace` keeps open |
@@ -384,7 +384,8 @@ The proofs rely on these never happening. Each would be a bug in the stage, and 
   test/many_stragglers.stet does so for few and many readings in two open windows, and
   test/long_silence.stet for a short and a long silence.
 - **How well it balances:** that the samples are a fair draw from the readings, how many workers a
-  heavy key is spread over, that loads fade at each review, and that homes are even. The router and
+  heavy key is spread over, that old loads fade, and that homes are even. That the published loads
+  are near a fair share with a low `review_every`, whatever came before the match. The router and
   the sketch are also compared with plain versions of themselves.
 - **The live feed,** on simulated links with silences, bad clocks and a backlog.
 - The `loads` and `duplicated_rows` of a window that had readings.

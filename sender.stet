@@ -224,7 +224,11 @@ pub fn Sender.advance_to(edit self, time: Time) fails Stopped uses Mailboxes, ta
   if time - @window_start() >= @span() {
     window = time / @window_length
     oldest_open = max(time - @grace, 0) / @window_length
-    if window > @window { @send_waiting(@window) }
+    if window > @window {
+      @send_waiting(@window)
+      @router.end_window()
+    }
+
     if oldest_open > @oldest_open { @send_stragglers() }
     @outlet.mark(oldest_open - 1)
     @window = window

@@ -23,13 +23,13 @@ fn PlainRouter.dispatch(edit self, lane: Int) {
 // Returns the batches that a first sender makes of one window.
 pub fn plain_batches(plan: Plan, entries: [Entry]) -> List<PlainBatch> {
   workers = plan.workers
-  var spotter = Spotter.new(plan, 0)
+  var spotter = Spotter.new(plan, 0), faded_at = 0
   var router = PlainRouter {
     lanes: List.filled_by(workers, worker => PlainLane { candidates: [worker] }),
     sent: List.filled(workers, 0),
   }
 
-  for entry in entries {
+  for at, entry in entries {
     heavy_lane = spotter.heavy.keys().find(entry.key).map(index => workers + index)
     lane = heavy_lane else home_of(entry.key, workers)
     router.lanes[lane].entries.push(entry)
@@ -45,7 +45,9 @@ pub fn plain_batches(plan: Plan, entries: [Entry]) -> List<PlainBatch> {
       router.lanes.push(PlainLane { candidates })
     }
 
+    if at + 1 - faded_at < 65_536 { continue }
     for edit sent in router.sent { sent /= 2 }
+    faded_at = at + 1
   }
 
   for lane in 0..router.lanes.size { router.dispatch(lane) }

@@ -14,6 +14,15 @@ const prefetch_distance = 128
 // When the sifter is stuck, this many readings are taken one at a time before it's tried again.
 const plain_run = 32
 
+// Loads fade, so that a worker that was swamped an hour ago isn't avoided now. But only those that
+// have been sent do, so if that happened at every review, a low `review_every` would leave just the
+// waiting readings to choose by. Within a window, it happens once this many have been reviewed.
+const readings_per_fade = 65_536
+
+// Nothing is waiting at a window's end, so light traffic's loads can fade sooner there. They only
+// have to last until there's been time for each worker to get this many of a heavy key's batches.
+const turns_per_fade = 2
+
 pub data Shipment { worker: Int, batch: Batch }
 
 // An ordinary batch goes to the home of all of its keys. A heavy key's goes to one of the first
@@ -75,9 +84,9 @@ pub type Router {
   spotter: Spotter,
   lane_map: LaneMap,
   lanes: List<Lane>,
-  // The readings that each worker has been sent. They're halved at each review, so that a worker
-  // that was swamped an hour ago isn't avoided now.
+  // The readings that each worker has been sent, halved at each fade.
   sent: List<Int>,
+  reviewed_since_fade: Int = 0,
   // The lane of the heaviest key.
   top_lane: Int? = none,
   sifter: Sifter = Sifter.new(),
@@ -510,6 +519,19 @@ pub fn Router.review(edit self) {
   prove every key: Int { keys.has(key) == @spotter.heavy.has(key) }
   prove are_laid_out(@lanes, @lane_map, @spotter.heavy, @plan)
   @top_lane = @spotter.heaviest.map(key => @lane_map.lane_of(key))
-  for edit sent in @sent { sent /= 2 }
+  @reviewed_since_fade += @plan.review_every
+  if @reviewed_since_fade >= readings_per_fade { @fade() }
   prove holds_the_same(self, emptied)
+}
+
+// Call this once a window's readings have been flushed.
+pub fn Router.end_window(edit self) {
+  // A review sends a heavy key's batch, full or not.
+  largest_batch = min(@plan.batch_size, @plan.review_every)
+  if @reviewed_since_fade / (turns_per_fade * @plan.workers) >= largest_batch { @fade() }
+}
+
+inline fn Router.fade(edit self) {
+  for edit sent in @sent { sent /= 2 }
+  @reviewed_since_fade = 0
 }

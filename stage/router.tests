@@ -96,6 +96,14 @@ test "the batches and their workers are those of the plain router" (seed: u32) {
   expect in_order(batches) == in_order(plain_batches(plan, entries))
 }
 
+test "they're the same in a window that's long enough for loads to fade" {
+  plan = Plan { window_length: 1, review_every: each(700, 65_536) }
+  keys = traffic(200_000, 70)
+  var router = Router.new(plan, 0)
+  entries = List.filled_by(keys.size, at => Entry { key: keys[at], value: at })
+  expect in_order(router.batches_for(keys)) == in_order(plain_batches(plan, entries))
+}
+
 test "only the stadium is spread, and it goes home after cooling" {
   var router = Router.new(eight, 0)
   home = Set.of([home_of(stadium, 8)])
