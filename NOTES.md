@@ -47,7 +47,7 @@ None.
   worker, where a batch is `batch_size` or `review_every`, whichever is less.
 - The same readings and plan always give the same totals and loads, however the threads are timed.
 - A thread that's more than two windows ahead of the slowest of its kind can fill only a quarter of
-  `queue_size`, rounded up, before it waits for the queue to be emptied.
+  a queue's limit, rounded up, before it waits for the queue to be emptied.
 - For that rule and for `max_open_windows`, a sender gets `grace / window_length` more windows,
   rounded up, since that's the most that a grace keeps open.
 - Once a sender has failed with `Stopped`, it closes no more windows, even if `feed` catches that.

@@ -93,7 +93,7 @@ fn main() {
 | `max_spread` | all | The most workers that hold one key. 1 turns spreading off |
 | `review_every` | 65,536 | A sender decides what's heavy after each run of this many readings, however long that takes, so lower it for light traffic. With only a handful, chance decides what's heavy |
 | `batch_size` | 4,096 | The most readings that go to a worker at once |
-| `queue_size` | 16 | The most batches that queue for a thread |
+| `queue_size` | 16 | The most batches that queue for a thread. One that more than four threads send to has room for four more from each beyond the fourth, so with 128 senders a worker's limit is 512 |
 | `max_open_windows` | 8 | How many windows a thread can send ahead of the slowest of its kind, besides those that `grace` keeps open |
 | `grace` | 0 | How long after a window's end it still takes readings, in the unit of your times |
 | `max_jump` | no limit | The most windows that one reading can move its sender on by |
@@ -348,8 +348,9 @@ a merger's are the workers, and the publisher's are the mergers.
 - The windows that a sender counts as ended are just those whose end its latest time has reached.
 
 **Some of the limits on memory.**
-- A queue never holds more than `queue_size`, and takes nothing from more than `max_open_windows`
-  ahead, besides the windows that it allows for the grace.
+- A queue never holds more than its limit, which is at most `queue_size` plus four for each source
+  beyond the fourth. It takes nothing from more than `max_open_windows` ahead, besides the windows
+  that it allows for the grace.
 - A batch never has more than `batch_size` readings, and the sketch never outgrows its size.
 - A sender holds back no more stragglers than would fill a batch for each worker. For each batch
   that it sends, it asks for a used one back.

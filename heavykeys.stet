@@ -13,7 +13,7 @@ import ./stage/inbox { Delivery, Inbox, Parcel, WindowCount, last_window, no_win
 import ./stage/ledger { Ledger, Report }
 import ./stage/lineup { Lineup, Turn }
 import ./stage/partial { Partial, in_partials }
-import ./stage/plan as plans { first_merger, first_worker, grace_windows, publisher }
+import ./stage/plan as plans { first_merger, first_worker, grace_windows, publisher, queue_limit }
 import ./stage/reading { as_entries }
 import ./stage/router { Router }
 import ./stage/totals { in_rows, is_in_order }

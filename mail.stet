@@ -84,7 +84,7 @@ pub fn mailboxes(plan: Plan) -> List<Mailbox> uses tasks {
     for _ in 0..threads {
       all.push(Mailbox {
         plan,
-        inbox: Inbox.new(sources, plan.queue_size, plan.max_open_windows, kept_open),
+        inbox: Inbox.new(sources, queue_limit(plan, sources), plan.max_open_windows, kept_open),
         address: Address {
           thread: all.size,
           has_mail: tasks.Notify.new(),

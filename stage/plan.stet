@@ -4,6 +4,10 @@ import ./reading { Time }
 // This is the most that `cores.each` starts.
 const max_threads = 256
 
+// `queue_size` is for up to this many sources, and each further one adds some room of its own.
+const sources_in_queue_size = 4
+const room_per_source = 4
+
 pub type Positive = Int where it >= 1
 pub type ThreadCount = Int where 1 <= it <= max_threads
 pub type PerMille = Int where 1 <= it < 1000
@@ -24,6 +28,7 @@ pub data Plan {
   // The most readings that go to a worker at once.
   batch_size: Positive = 4096,
   // The most batches or partial totals that queue for a thread before their sources have to wait.
+  // A thread with more than four sources has room for four more from each of the others.
   queue_size: Positive = 16,
   // A thread waits instead of getting this many windows ahead of the slowest one of its kind.
   // The windows that `grace` keeps open don't count.
@@ -41,6 +46,15 @@ pub fn Plan.threads(self) -> Int { publisher(self) + 1 }
 
 // The most windows that a sender has open behind the one that its latest time is in.
 pub fn grace_windows(plan: Plan) -> Int { plan.grace.ceil_div(plan.window_length) }
+
+// How many parcels can queue for a thread. Every source that's refused is woken whenever there's
+// room, which costs the square of their number if most are. So by default even the quarter of a
+// queue that's open to sources that are ahead can take one from each.
+pub fn queue_limit(plan: Plan, sources: Size) -> Positive {
+  claim plan.queue_size <= result <= plan.queue_size + 4 * max(sources - 4, 0)
+
+  plan.queue_size.saturating_add(room_per_source * max(sources - sources_in_queue_size, 0))
+}
 
 // Threads are numbered in the order that data flows: senders, workers, mergers and the publisher.
 pub fn first_worker(plan: Plan) -> Int { plan.senders }
