@@ -279,6 +279,9 @@ Anything else is counted just as exactly, but takes three or four times as long,
 four times the memory for each open window. Stragglers that are scattered over thousands of windows
 go to the workers almost one at a time, and take about a microsecond each.
 
+Each window costs a little for each thread, so threads beyond the cores only slow a backlog down. A
+week of minutes for 1,000 towers takes 0.2 s with four workers, and about 9 s with 128.
+
 `stet build bench/main.stet -o tmp/bench && tmp/bench` counts 20 million readings that are already
 in memory, with one sender and three workers. These are millions of readings a second.
 
@@ -384,6 +387,8 @@ The proofs rely on these never happening. Each would be a bug in the stage, and 
   test/steady_memory.stet compares the peak memory of short and long days.
   test/many_stragglers.stet does so for few and many readings in two open windows, and
   test/long_silence.stet for a short and a long silence.
+- **That many threads don't spend their time on full queues.** A simulated test counts their tries,
+  and test/many_threads.stet times 128 senders and 128 workers.
 - **How well it balances:** that the samples are a fair draw from the readings, how many workers a
   heavy key is spread over, that old loads fade, and that homes are even. That the published loads
   are near a fair share with a low `review_every`, whatever came before the match. The router and

@@ -7,7 +7,10 @@ pub port Mailboxes {
   internal occupy(thread: Int) -> Plan
   internal address_of(thread: Int) -> Address
   internal offer(thread: Int, take parcel: Parcel<Contents>) -> Parcel<Contents>? fails Stopped
-  internal mark(thread: Int, source: Size, through: Int) fails Stopped
+
+  // The callers of these two wake the threads that wait, once the lock is free. Those would
+  // otherwise spin on it while its holder waited for a core. `mark` says whether a window closed.
+  internal mark(thread: Int, source: Size, through: Int) -> Bool fails Stopped
   internal collect(thread: Int) -> Delivery<Contents>? fails Stopped
 
   // A worker's batches go back to the senders through its own mailbox.
@@ -119,21 +122,16 @@ pub Mailbox is Mailboxes {
     refused
   }
 
-  fn mark(edit self, _thread: Int, source: Size, through: Int) fails Stopped uses tasks {
+  fn mark(edit self, _thread: Int, source: Size, through: Int) -> Bool fails Stopped {
     if not @hears(source) { fail Stopped {} }
     closed_before = @inbox.closed_through
     @inbox.mark(source, through)
-    if @inbox.closed_through > closed_before {
-      @address.has_mail.wake_all()
-      @address.has_room.wake_all()
-    }
+    @inbox.closed_through > closed_before
   }
 
-  fn collect(edit self, _thread: Int) -> Delivery<Contents>? fails Stopped uses tasks {
+  fn collect(edit self, _thread: Int) -> Delivery<Contents>? fails Stopped {
     if @phase is :shut or @inbox.delivered_through >= @last_wanted { fail Stopped {} }
-    delivery = try @inbox.collect()
-    @address.has_room.wake_all()
-    delivery
+    @inbox.collect()
   }
 
   fn give_back(edit self, _thread: Int, take batch: Batch) { @spares.put(batch) }
@@ -284,7 +282,13 @@ fn Outlet.mark(edit self, through: Int) fails Stopped {
   if through <= @marked_through { return }
   @marked_through = through
   @is_broken = true
-  for address in @targets { Mailboxes.mark(address.checked_thread(), @source, through) }
+  for address in @targets {
+    if Mailboxes.mark(address.checked_thread(), @source, through) {
+      address.has_mail.wake_all()
+      address.has_room.wake_all()
+    }
+  }
+
   @is_broken = false
 }
 
@@ -302,6 +306,7 @@ fn receive_all<E>(thread: Int, handle: fn(take Delivery<Contents>) fails E) fail
   loop {
     outcome = address.has_mail.wait_for_item(() => Mailboxes.collect(thread))
     :ok(delivery) = take outcome else fail Stopped {}
+    address.has_room.wake_all()
     is_last = delivery.closed_through == last_window
     handle(delivery)
     if is_last { return }
