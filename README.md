@@ -230,7 +230,8 @@ comes out as it closes. If one feed doesn't, they all wait for it.
 heard between any two, but each is a call of `publish`. With minute windows, one reading from a
 clock that's a year ahead gives half a million. So set `max_jump`, start each feed by calling
 `advance_to` with the real time, and never pass that a far-off time just to close the windows.
-`max_jump` doesn't limit the gap between one sender's time and another's.
+`max_jump` doesn't limit the gap between one sender's time and another's, and a feed's failure
+doesn't cut short a gap that had closed.
 
 ### Stopping
 However a stage stops, each window that it published is complete, and none before it was left out.
