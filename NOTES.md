@@ -4,38 +4,33 @@
 None.
 
 ## Rules that must always hold
-1. Each window's counts, sums and extremes are exactly what one thread would have counted.
+1. Each window's counts, sums and extremes are exactly what one thread would have counted. A
+   straggler is counted once, in its own window.
 2. A key stays on one worker unless its estimated share crosses the threshold, and it goes back to
-   that worker after it cools.
-3. A window is published once, and only after every worker has reported on it.
-4. A heavy key's batch goes to the least loaded of its candidates, and no key is ever held by more
-   workers than the plan allows.
-5. If the stage is stopped or something fails, the caller is told, and no incomplete window is
-   published.
-6. A slow thread makes the others wait. It doesn't make memory grow without limit, or hang them.
-7. No reading moves a sender that knows the time on by more than `max_jump` windows from that of its
-   latest time, and one within the limit is never refused as `TooEarly`.
-8. A reading that's refused as `TooEarly` leaves no trace: totals, loads and heavy keys are those of
-   the same feed without it.
-9. The match day is as fast with `max_jump` as without it.
-10. A sender closes a window just when its latest time is `grace` past that window's end, or its
-    `feed` returns. A reading is `Late` just when its window has closed, so one that's no more than
-    `grace` behind never is.
-11. A straggler is counted once, in its own window. It counts toward a review when it's taken, and
-    is spread if its key is heavy then.
-12. No grace makes the stage hang, publish a window that a sender could still add to, or take more
-    memory for more readings of the same windows and keys.
-13. With each reading up to two seconds behind and a grace of two seconds, the match day takes at
+   that worker after it cools. A straggler counts toward a review when it's taken, and is spread if
+   its key is heavy then.
+3. A heavy key's batch goes to the least loaded of its candidates, which evens out the loads however
+   low `review_every` is. No key is ever held by more workers than the plan allows.
+4. A sender closes a window just when its latest time is `grace` past that window's end, or its
+   `feed` returns. A reading is `Late` just when its window has closed, so one that's no more than
+   `grace` behind never is.
+5. A window is published once, and only after every sender has closed it and every worker has
+   reported on it.
+6. If the stage is stopped or something fails, the caller is told, and no open or incomplete window
+   is published. A feed's failure loses no window that every sender had closed, empty or not,
+   cancels no call of `publish`, and never waits for a feed to close more.
+7. A slow thread makes the others wait. Neither that nor any grace hangs the stage or makes its
+   memory grow without limit, and more readings of the same windows and keys take no more memory.
+8. No reading moves a sender that knows the time on by more than `max_jump` windows from that of its
+   latest time, and one within the limit is never refused as `TooEarly`. One that is refused leaves
+   no trace: totals, loads and heavy keys are those of the same feed without it.
+9. A window without readings is published just if the plan has `publish_empty`, an earlier window
+   had readings, and some sender's latest time is at or past its end. It comes out as soon as every
+   sender has closed it, with no rows and a load of 0 for each worker. So with that setting, each
+   window starts exactly `window_length` after the one before, and those that had readings are the
+   same as without it, loads included.
+10. With each reading up to two seconds behind and a grace of two seconds, the match day takes at
     most half as long again as it does in order.
-14. A window without readings is published just if the plan has `publish_empty`, an earlier window
-    had readings, and some sender's latest time is at or past its end. It's published in its turn,
-    as soon as every sender has closed it, with no rows and a load of 0 for each worker.
-15. With `publish_empty`, each published window starts exactly `window_length` after the one before.
-16. The windows that had readings are the same with `publish_empty` as without it, loads included,
-    and the match day is as fast.
-17. A feed's failure loses no window that every sender had closed, empty or not, and cancels no call
-    of `publish`. It never publishes a window that's still open, or waits for a feed to close more.
-18. A heavy key's batches even out the workers' loads, however low `review_every` is.
 
 ## Other rules
 - A sender judges shares from a sample of its readings since its last review. So a key near the
