@@ -13,8 +13,8 @@ This example counts readings that are already at hand. **For a link that gives t
 copy [A live feed](#a-live-feed) instead,** since this `feed` would never get past a silence.
 
 ```stet
-import acme/heavykeys { Late, Plan, Reading, Sender, Stopped, TooEarly, Window }
 import cores
+import acme/heavykeys { Late, Plan, Reading, Sender, Stopped, TooEarly, Window }
 
 // Each sender's thread calls this once. `sender.index` says which one it is.
 fn feed(edit sender: Sender) {

@@ -39,6 +39,28 @@ test "four workers share 20,000 readings a window" {
   expect (loads[2..].max() else 0) <= 6500
 }
 
+test "the loads of light traffic are these, as they fade at the end of each window" {
+  plan = Plan { window_length: 60, review_every: 100 }
+  with Published = Shelf.new(), Mailboxes = mailboxes(plan) {
+    run(plan, (edit sender) => {
+      for minute in 0..10 {
+        sender.add_all(List.filled_by(2000, at => Reading {
+          time: 60 * minute,
+          key: seven_in_ten(at, 50),
+          value: 100,
+        }))
+      }
+    })
+
+    expect Published.all().map(window => window.start) == List.filled_by(10, minute => 60 * minute)
+    for window in Published.all() {
+      expect window.duplicated_rows == 3
+      expect window.loads
+        == if window.start is 60 | 240 | 420 { [448, 506, 540, 506] } else { [518, 506, 470, 506] }
+    }
+  }
+}
+
 test "16 workers share 100,000 readings a window" {
   plan = Plan { window_length: 60, workers: 16, heavy_per_mille: 12, review_every: 1000 }
   loads = busiest_loads(plan, 15, 100_000, (_, at) => seven_in_ten(at, 100))

@@ -183,3 +183,49 @@ test "the other feeds hear of a failure while the last windows are still going o
 
   expect Published.all().map(window => window.start) == [0]
 }
+
+test "a feed's own time limit that cuts `add` short is that feed's failure" {
+  expect simulate(only: [], () => run(plan, (edit sender) => {
+    sender.add(reading(5, 1, 10))
+    sender.add(reading(65, 1, 1))
+    tasks.limit_waits(1s, () => {
+      _ = tasks.sleep(2s)
+      sender.add(reading(125, 1, 1))
+    })
+  })) fails Stopped {}
+
+  expect published_totals() == [(0, [only(1, 10)])]
+}
+
+data AlsoBroken {}
+
+test "when two feeds fail, the first is reported, and the second doesn't cut a save short" {
+  sim.set_max_delay(0ms)
+  two = Plan { ..plan, senders: 2 }
+  with Mailboxes = mailboxes(two) {
+    expect simulate(
+      only: [],
+      () => run_with(
+        two,
+        (edit sender) => {
+          sender.add(reading(5, 1, 10))
+          if sender.index == 0 {
+            sender.advance_to(120)
+            _ = tasks.sleep(2s)
+            fail AlsoBroken {}
+          }
+
+          sender.advance_to(60)
+          _ = tasks.sleep(1s)
+          fail Broken {}
+        },
+        window => {
+          expect tasks.sleep(3s) is :woke
+          Published.put(window)
+        },
+      ),
+    ) fails Broken {}
+  }
+
+  expect published_totals() == [(0, [Row { key: 1, count: 2, sum: 20, min: 10, max: 10 }])]
+}

@@ -104,6 +104,18 @@ test "a reading that's too early in a long slice is refused at its own position"
   expect published_totals() == [(0, [Row { key: 7, count: 9999, sum: 9999, min: 1, max: 1 }])]
 }
 
+test "a clock that runs fast stays within the limit, and makes the good readings late" {
+  run(plan, (edit sender) => {
+    sender.add(reading(0, 1, 1))
+    for time in 1..=3 {
+      sender.add(reading(240 * time, 1, 1))
+      expect sender.add(reading(time, 1, 1)) fails Late { time, position: 0 }
+    }
+  })
+
+  expect published_totals() == [0, 240, 480, 720].map(start => (start, List.filled(1, only(1, 1))))
+}
+
 test "there's no limit unless the plan has one" {
   unlimited = Plan { window_length: 60 }
   with Mailboxes = mailboxes(unlimited) {

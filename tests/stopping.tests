@@ -350,3 +350,5 @@ test "after a feed has failed, any other stop ends the last windows at once, and
 
   expect complete_windows() == 2
 }
+
+expect "{Stopped {}}" == "the stage was stopped before it had published every window"

@@ -84,3 +84,20 @@ test "a late reading is refused, and the sender carries on" {
 
   expect published_totals() == [(10, [Row { key: 1, count: 3, sum: 38, min: 11, max: 15 }])]
 }
+
+test "a window that's split between two stages is published short by each" {
+  plan = Plan { window_length: 60 }
+  for from in [0, 90] {
+    with Mailboxes = mailboxes(plan) {
+      run(plan, (edit sender) => {
+        for time in from..from + 90 { sender.add(Reading { time, key: 1, value: 1 }) }
+      })
+    }
+  }
+
+  expect published_totals().map(((start, rows)) => (start, rows.sum(row => row.count)))
+    == [(0, 60), (60, 30), (60, 30), (120, 60)]
+}
+
+expect "{Late { time: 59, position: 0 }}"
+  == "a reading for time 59 came after its window had closed"
