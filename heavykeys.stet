@@ -3,7 +3,7 @@
 
 pub module
 
-part mail, roles, sender, sender_proofs
+part mail, outlet, roles, sender, sender_proofs
 
 import sorted { SortedMap }
 import tasks
