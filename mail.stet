@@ -17,13 +17,10 @@ pub port Mailboxes {
   internal give_back(thread: Int, take batch: Batch)
   internal take_spare(thread: Int, heavy_key: Int?) -> Batch?
 
-  // A sender's last marker closes every window, so it tells the publisher's mailbox which of them
-  // had ended by its latest time. The mailbox keeps the most that any sender has said.
-  internal note_ended(thread: Int, through: Int)
+  // Tells a worker's mailbox that a sender's feed has returned, and which windows had ended by its
+  // latest time. `ended_through` gives the most that any sender has said.
+  internal note_returned(thread: Int, source: Size, ended_through: Int) fails Stopped
   internal ended_through(thread: Int) -> Int
-
-  // A feed that has returned has closed every window, though its sender has yet to send the last.
-  internal note_returned(thread: Int, source: Size) fails Stopped
 
   // Makes `offer` and `mark` fail from now on, except for senders whose feeds have returned.
   // Returns false if the mailbox was already winding down or shut.
@@ -138,14 +135,13 @@ pub Mailbox is Mailboxes {
 
   fn take_spare(edit self, _thread: Int, heavy_key: Int?) -> Batch? { @spares.take_for(heavy_key) }
 
-  fn note_ended(edit self, _thread: Int, through: Int) { @last_ended = max(@last_ended, through) }
-
-  fn ended_through(self, _thread: Int) -> Int { @last_ended }
-
-  fn note_returned(edit self, _thread: Int, source: Size) fails Stopped {
+  fn note_returned(edit self, _thread: Int, source: Size, ended_through: Int) fails Stopped {
     if not @hears(source) { fail Stopped {} }
     @returned.add(source)
+    @last_ended = max(@last_ended, ended_through)
   }
+
+  fn ended_through(self, _thread: Int) -> Int { @last_ended }
 
   fn wind_down(edit self, _thread: Int) -> Bool uses tasks {
     if @phase is not :running { return false }

@@ -69,9 +69,7 @@ fn Outlet.mark(edit self, through: Int) fails Stopped {
   claim before Mailboxes.mark(_, source, marker) { source == old @source and marker == through }
   claim if succeeds { @marked_through == max(old @marked_through, through) }
 
-  // A marker vouches that its windows are complete. A canceled `feed` may have returned early.
-  if tasks.is_canceled() { @is_broken = true }
-  if @is_broken { fail Stopped {} }
+  @fail_if_broken()
   if through <= @marked_through { return }
   @marked_through = through
   @is_broken = true
@@ -85,10 +83,19 @@ fn Outlet.mark(edit self, through: Int) fails Stopped {
   @is_broken = false
 }
 
-// Tells every target that this sender's feed has returned, so that they'll take the rest of its
-// readings even if another feed fails.
-fn Outlet.note_returned(edit self) fails Stopped {
-  // This closes nothing, but fails if the outlet couldn't go on to close its windows.
-  @mark(no_window)
-  for address in @targets { Mailboxes.note_returned(address.checked_thread(), @source) }
+// Tells every target that this sender's feed has returned, and which windows had ended by then.
+fn Outlet.note_returned(edit self, ended_through: Int) fails Stopped {
+  @fail_if_broken()
+  for address in @targets {
+    Mailboxes.note_returned(address.checked_thread(), @source, ended_through)
+  }
+}
+
+// A marker or a feed's return vouches that its windows are complete. They may not be if a call has
+// failed, or after a cancel, which may have made `feed` return early.
+fn Outlet.fail_if_broken(edit self) fails Stopped {
+  claim @is_broken == fails and if old @is_broken { fails }
+
+  if tasks.is_canceled() { @is_broken = true }
+  if @is_broken { fail Stopped {} }
 }

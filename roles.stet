@@ -29,9 +29,6 @@ fn run_sender<E>(plan: Plan, index: Size, feed: fn(edit Sender) fails E | Stoppe
   }
 
   feed(edit sender)
-
-  // This comes first, so that the publisher has every sender's by the time the last window closes.
-  Mailboxes.note_ended(publisher(plan), sender.ended_through())
   sender.finish()
 }
 
@@ -133,9 +130,10 @@ fn run_publisher<E>(plan: Plan, thread: Int, publish: fn(take Window) fails E) {
       lineup.add(parcel.window, merged)
     }
 
-    // Until its feed returns, a sender closes only windows that have ended.
+    // Until its feed returns, a sender closes only windows that have ended. By the time that the
+    // last window closes, every feed has returned and told each worker's mailbox which had.
     closed = delivery.closed_through
-    ended = if closed == last_window { Mailboxes.ended_through(thread) } else { closed }
+    ended = if closed == last_window { Mailboxes.ended_through(first_worker(plan)) } else { closed }
     while take lineup.next(closed, ended) is some(turn) {
       window = turn_into_window(plan, turn)
       fail_if_stopped(thread)

@@ -263,12 +263,15 @@ fn Sender.is_too_early(self, time: Time) -> Bool {
   @knows_time and @max_jump is some(limit) and time / @window_length - @window > limit
 }
 
-// Closes every window.
+// Closes every window, once `feed` has returned. The workers hear of that first, so that they'll
+// take the rest of this sender's readings even if another feed fails while those wait for room.
 fn Sender.finish(take self) {
-  var sender = self
-  sender.outlet.note_returned()
-  sender.send_all()
-  var outlet = take sender.outlet
+  @outlet.note_returned(@ended_through())
+  @send_all()
+
+  // A sender claims that it has closed just the windows that its latest time has passed. The last
+  // marker goes beyond those, so the outlet has to leave the sender before it sends that.
+  var outlet = take @outlet
   outlet.mark(last_window)
 }
 
