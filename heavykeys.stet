@@ -3,7 +3,7 @@
 
 pub module
 
-part mail, outlet, roles, sender, sender_proofs
+part mail, outlet, roles, sender, sender_proofs, stopping
 
 import sorted { SortedMap }
 import tasks
@@ -77,11 +77,7 @@ pub fn run_thread<E>(
   plan = Mailboxes.occupy(thread)
   duty = Duty { threads: plan.threads() }
   run_role(plan, thread, feed, publish) catch problem {
-    is_from_feed = thread < first_worker(plan) and not tasks.is_canceled()
-    is_first = if is_from_feed { wind_down(plan, thread) } else { shut_all(plan.threads()) }
-
-    // The other threads' failures follow from the first, and could hide it.
-    if is_first { fail problem }
+    if stop_for_failure(plan, thread) { fail problem }
   }
 
   duty.cancel_cleanup()

@@ -42,7 +42,7 @@ test "an outlet that has met a shut mailbox closes no window in the others" {
   plan = Plan { window_length: 1, senders: 1, workers: 2 }
   with Mailboxes = mailboxes(plan) {
     var outlet = Outlet.new(0, 1, 2)
-    expect Mailboxes.shut(2)
+    expect Mailboxes.stop(2, :shut)
     expect outlet.send(1, 0, :readings(Batch.new(none))) fails Stopped {}
     expect outlet.mark(0) fails Stopped {}
     expect Mailboxes.collect(1) is none

@@ -22,16 +22,9 @@ pub port Mailboxes {
   internal note_returned(thread: Int, source: Size, ended_through: Int) fails Stopped
   internal ended_through(thread: Int) -> Int
 
-  // Makes `offer` and `mark` fail from now on, except for senders whose feeds have returned.
-  // Returns false if the mailbox was already winding down or shut.
-  internal wind_down(thread: Int) -> Bool
+  // These are for stopping.stet. `stop` returns whether the mailbox was still running.
+  internal stop(thread: Int, phase: Phase) -> Bool
   internal closed_by_feeds(thread: Int) -> Int
-
-  // Makes `collect` fail once the windows up to `through` have been delivered.
-  internal stop_after(thread: Int, through: Int)
-
-  // Makes `offer`, `mark` and `collect` fail from now on. It returns what `wind_down` would.
-  internal shut(thread: Int) -> Bool
   internal is_shut(thread: Int) -> Bool
 }
 
@@ -40,21 +33,11 @@ pub locked type Mailbox {
   inbox: Inbox<Contents>,
   address: Address,
   spares: Spares = Spares.new(),
-  last_ended: Int = no_window,
   is_occupied: Bool = false,
+  // The senders whose feeds have returned, and the last window that had ended for any of them.
   returned: Set<Int> = Set(),
-  last_wanted: Int = last_window,
+  last_ended: Int = no_window,
   phase: Phase = :running,
-}
-
-type Phase = running | winding_down | shut
-
-fn Mailbox.hears(self, source: Size) -> Bool {
-  match @phase {
-    :running => true
-    :winding_down => @returned.has(source)
-    :shut => false
-  }
 }
 
 type Contents = readings(Batch) | partial(Report) | whole(Merged)
@@ -127,7 +110,7 @@ pub Mailbox is Mailboxes {
   }
 
   fn collect(edit self, _thread: Int) -> Delivery<Contents>? fails Stopped {
-    if @phase is :shut or @inbox.delivered_through >= @last_wanted { fail Stopped {} }
+    if not @delivers() { fail Stopped {} }
     @inbox.collect()
   }
 
@@ -143,64 +126,17 @@ pub Mailbox is Mailboxes {
 
   fn ended_through(self, _thread: Int) -> Int { @last_ended }
 
-  fn wind_down(edit self, _thread: Int) -> Bool uses tasks {
-    if @phase is not :running { return false }
-    @phase = :winding_down
+  fn stop(edit self, _thread: Int, phase: Phase) -> Bool uses tasks {
+    was_running = @phase is :running
+    if was_running or phase is :shut { @phase = phase }
+    @address.has_mail.wake_all()
     @address.has_room.wake_all()
-    true
+    was_running
   }
 
   fn closed_by_feeds(self, _thread: Int) -> Int { @inbox.closed_without(@returned) }
 
-  fn stop_after(edit self, _thread: Int, through: Int) uses tasks {
-    @last_wanted = through
-    @address.has_mail.wake_all()
-  }
-
-  fn shut(edit self, _thread: Int) -> Bool uses tasks {
-    @address.has_mail.wake_all()
-    @address.has_room.wake_all()
-    replace(edit @phase, :shut) is :running
-  }
-
   fn is_shut(self, _thread: Int) -> Bool { @phase is :shut }
-}
-
-// Stops all of a stage's threads. Of those that call this or `wind_down`, just the first gets true.
-// Each of them shuts every mailbox, since a limit may have stopped the first one partway.
-fn shut_all(threads: Int) -> Bool {
-  is_first = Mailboxes.shut(0)
-  for thread in 1..threads { _ = Mailboxes.shut(thread) }
-  is_first
-}
-
-// Stops the other feeds, and waits until the windows that all had closed have been published, or
-// the stage is stopped. Reporting a failure any sooner would have the caller cancel `publish`.
-fn wind_down(plan: Plan, thread: Int) -> Bool {
-  if not Mailboxes.wind_down(0) { return false }
-
-  // A sender may have told only some workers of a window. That one can't close now.
-  var closed = last_window
-  for worker in first_worker(plan)..first_merger(plan) {
-    _ = Mailboxes.wind_down(worker)
-    closed = min(closed, Mailboxes.closed_by_feeds(worker))
-  }
-
-  // The publisher then fails with `Stopped`, and shuts every mailbox as any thread would.
-  Mailboxes.stop_after(publisher(plan), closed)
-  _ = Mailboxes.address_of(thread).has_mail.wait_until(forever, () => Mailboxes.is_shut(thread))
-  _ = shut_all(plan.threads())
-  true
-}
-
-// A thread holds this until its work is done. If a panic or a limit ends just that thread, as in
-// `tasks.isolated`, no `catch` runs, and the others would wait for it forever.
-unique type Duty { threads: Int } cleanup shut_all(threads)
-
-// A thread hears of a stop whenever it sends or collects. This is for work that does neither.
-// It yields, since a cancel only arrives at a wait, and a run of empty windows may have no other.
-fn fail_if_stopped(thread: Int) fails Stopped {
-  if not tasks.yield_now() or Mailboxes.is_shut(thread) { fail Stopped {} }
 }
 
 // Passes each of a thread's deliveries to `handle`, until the last window has closed.
