@@ -4,7 +4,7 @@ import cores
 import heavykeys { Mailboxes, Plan, Reading, Sender, Stopped, mailboxes, run_thread }
 import sim
 import tasks
-import ./harness { Published, Shelf, plain_totals, published_totals }
+import ./harness { Few, Published, Shelf, plain_totals, published_totals }
 
 with Published = Shelf.new()
 
@@ -28,8 +28,6 @@ test "a feed that has another stage's mailboxes is refused, and no short count i
 
   expect Published.all() == []
 }
-
-type Few = Int where 1 <= it <= 3
 
 // A sender's call, which adds that many readings or else just lets time pass.
 data Call { pause: Few, readings: Few?, is_astray: Bool }

@@ -1,18 +1,17 @@
 // A thread that finds a queue full sleeps, and each time that there's room, all who wait try again.
 // However many threads there are, a backlog mustn't spend its time on that.
 import heavykeys { Mailboxes, Plan, Reading, mailboxes }
-import ./harness { Published, Shelf, run }
+import ./harness { Published, Shelf, UpToFour, run }
 
 with Published = Shelf.new()
 
 type Crowd = Int where 1 <= it <= 120
-type Few = Int where 1 <= it <= 4
 type Layer = senders | workers | mergers
 
 test "whichever kind of thread there are many of, most of what they send goes at the first try" (
   crowded: Layer,
   crowd: Crowd,
-  few: Few,
+  few: UpToFour,
 ) {
   plan = Plan {
     window_length: 1,

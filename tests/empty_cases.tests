@@ -1,17 +1,15 @@
 // Examples of `publish_empty`, with their answers written out. Time is simulated, so a sleep ends
 // only once all the other threads have done what they can.
-import heavykeys { Mailboxes, Plan, Reading, Time, TooEarly, Window, mailboxes }
+import heavykeys { Mailboxes, Plan, Reading, TooEarly, Window, mailboxes }
 import tasks
-import ./harness { Published, Shelf, run }
+import ./harness { Published, Shelf, reading, run }
 
 const plan = Plan { window_length: 60, publish_empty: true }
 
 with Published = Shelf.new(), Mailboxes = mailboxes(plan)
 
-fn reading(time: Time, key: Int, value: Int) -> Reading { Reading { time, key, value } }
-
 // Each published window's start and sum. An empty one has no sum.
-fn published_sums() -> List<(Int, i128?)> {
+fn sums_or_empty() -> List<(Int, i128?)> {
   Published.all().map(window => {
     (Int(window.start), if window.rows.is_empty() { none } else { window.rows.sum(row => row.sum) })
   })
@@ -21,7 +19,7 @@ const far_apart: List<Reading> = [reading(65, 1, 10), reading(245, 2, 5)]
 
 test "the empty windows between two readings are published, with nothing in them" {
   run(plan, (edit sender) => sender.add_all(far_apart))
-  expect published_sums() == [(60, 10), (120, none), (180, none), (240, 5)]
+  expect sums_or_empty() == [(60, 10), (120, none), (180, none), (240, 5)]
   expect Published.all()[1..3]
     == [120, 180].map(start => Window { start, rows: [], loads: [0, 0, 0, 0], duplicated_rows: 0 })
 }
@@ -29,7 +27,7 @@ test "the empty windows between two readings are published, with nothing in them
 test "empty windows are left out unless the plan asks for them" {
   plain = Plan { window_length: 60 }
   with Mailboxes = mailboxes(plain) { run(plain, (edit sender) => sender.add_all(far_apart)) }
-  expect published_sums() == [(60, 10), (240, 5)]
+  expect sums_or_empty() == [(60, 10), (240, 5)]
 }
 
 test "each silent window comes out as it closes, without waiting for the next reading" {
@@ -37,10 +35,10 @@ test "each silent window comes out as it closes, without waiting for the next re
     sender.add(reading(5, 1, 10))
     sender.advance_to(180)
     _ = tasks.sleep(1h)
-    expect published_sums() == [(0, 10), (60, none), (120, none)]
+    expect sums_or_empty() == [(0, 10), (60, none), (120, none)]
   }))
 
-  expect published_sums() == [(0, 10), (60, none), (120, none)]
+  expect sums_or_empty() == [(0, 10), (60, none), (120, none)]
 }
 
 test "a window that hasn't ended isn't published as empty when the feed returns" {
@@ -49,7 +47,7 @@ test "a window that hasn't ended isn't published as empty when the feed returns"
     sender.advance_to(179)
   }))
 
-  expect published_sums() == [(0, 10), (60, none)]
+  expect sums_or_empty() == [(0, 10), (60, none)]
 }
 
 test "nothing is published before the first window that had readings" {
@@ -60,7 +58,7 @@ test "nothing is published before the first window that had readings" {
     if has_reading { sender.add(reading(610, 1, 1)) }
   }))
 
-  expect published_sums() == if has_reading { [(600, 1)] } else { [] }
+  expect sums_or_empty() == if has_reading { [(600, 1)] } else { [] }
 }
 
 test "an empty window waits out its grace, or is published when the feed returns if it has ended" {
@@ -70,12 +68,12 @@ test "an empty window waits out its grace, or is published when the feed returns
       sender.add(reading(5, 1, 10))
       sender.advance_to(250)
       _ = tasks.sleep(1h)
-      expect published_sums() == [(0, 10), (60, none)]
+      expect sums_or_empty() == [(0, 10), (60, none)]
       sender.add(reading(125, 1, 7))
     }))
   }
 
-  expect published_sums() == [(0, 10), (60, none), (120, 7), (180, none)]
+  expect sums_or_empty() == [(0, 10), (60, none), (120, 7), (180, none)]
 }
 
 test "the empty windows run to the latest time of any sender, whichever finishes first" {
@@ -93,7 +91,7 @@ test "the empty windows run to the latest time of any sender, whichever finishes
     }))
   }
 
-  expect published_sums() == [(0, 10), (60, none), (120, 2), (180, none), (240, none), (300, none)]
+  expect sums_or_empty() == [(0, 10), (60, none), (120, 2), (180, none), (240, none), (300, none)]
 }
 
 test "a reading that's too early leads to no empty windows" {
@@ -106,7 +104,7 @@ test "a reading that's too early leads to no empty windows" {
     })
   }
 
-  expect published_sums() == [(0, 1), (60, none), (120, 2)]
+  expect sums_or_empty() == [(0, 1), (60, none), (120, 2)]
 }
 
 const largest = Int.max_value()
@@ -125,6 +123,6 @@ test "empty windows reach to the end of time" {
     })
   }
 
-  expect published_sums()[..2] == [(largest - 2, 1), (largest - 1, none)]
-  expect published_sums()[2..] == if ends_with_reading { [(largest, 2)] } else { [] }
+  expect sums_or_empty()[..2] == [(largest - 2, 1), (largest - 1, none)]
+  expect sums_or_empty()[2..] == if ends_with_reading { [(largest, 2)] } else { [] }
 }

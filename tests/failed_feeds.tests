@@ -2,7 +2,7 @@
 // closed is published in full, no open one is, and the failure is reported as soon as that's done.
 import heavykeys { Mailboxes, Plan, Reading, Row, Sender, mailboxes }
 import tasks
-import ./harness { Published, Shelf, plain_totals, published_totals, run_with }
+import ./harness { Few, Published, Shape, Shelf, Short, plain_totals, published_totals, run_with }
 
 const senders = 3
 
@@ -24,18 +24,14 @@ fn Times.least_reached(self) -> Int { @reached.min() else 0 }
 
 with Published = Shelf.new(), Progress = Times {}
 
-type Few = Int where 1 <= it <= 3
-type Short = Int where 0 <= it <= 4
 type Ending = returns | stays_quiet | breaks
-
-data Shape { length: Few, grace: Short, workers: Few, mergers: Few, room: Few, is_filled: Bool }
 
 // A step with no key just lets time pass. A reading is `delay` behind, as far as the grace allows.
 data Step { pause: Short, delay: Short, key: Few? }
 data Feed { steps: List<Step>, ending: Ending }
 
 // `reached` is a time that every feed had got to before this one failed.
-data Broken { reached: Int, at: MonotonicTime }
+data Breakdown { reached: Int, at: MonotonicTime }
 
 fn Feed.time_at(self, at: Int) -> Int { @steps[..at + 1].sum(step => Int(step.pause)) }
 
@@ -61,7 +57,7 @@ fn Feed.run(self, edit sender: Sender, grace: Int, is_sudden: Bool) {
     if not is_sudden { _ = tasks.sleep(90s) }
     reached = Progress.least_reached()
     if not is_sudden { _ = tasks.sleep(1s) }
-    fail Broken { reached, at: Clock.monotonic() }
+    fail Breakdown { reached, at: Clock.monotonic() }
   }
 
   if @ending is :stays_quiet { _ = tasks.sleep(1000h) }
@@ -85,24 +81,14 @@ fn plain_closed(plan: Plan, readings: [Reading], time: Int) -> List<(Int, List<R
 
 test "a failed feed loses no closed window, publishes no open one and cancels no save" (
   shape: Shape,
+  grace: Short,
+  publish_empty: Bool,
   steps: List<Step>,
   others: (Feed, Feed),
   culprit: Few,
   is_sudden: Bool,
 ) {
-  plan = Plan {
-    window_length: shape.length,
-    senders,
-    workers: shape.workers,
-    mergers: shape.mergers,
-    review_every: 3,
-    batch_size: shape.room,
-    queue_size: shape.room,
-    max_open_windows: shape.room,
-    grace: shape.grace,
-    publish_empty: shape.is_filled,
-  }
-
+  plan = Plan { ..shape.plan(senders), grace, publish_empty }
   var feeds: List<Feed> = [others.0, others.1]
   feeds.insert(culprit - 1, Feed { steps, ending: :breaks })
   readings = feeds.flat_map(feed => feed.readings(plan.grace))
@@ -117,7 +103,7 @@ test "a failed feed loses no closed window, publishes no open one and cancels no
           Published.put(window)
         },
       ),
-    ) catch Broken(broken) {
+    ) catch Breakdown(broken) {
       published = published_totals()
       expect published.size >= plain_closed(plan, readings, broken.reached).size
       expect published

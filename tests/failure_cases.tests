@@ -1,8 +1,10 @@
 // Examples of what's published when a feed fails, with their answers written out.
-import heavykeys { Late, Mailboxes, Plan, Reading, Row, Sender, Stopped, Time, Window, mailboxes }
+import heavykeys { Late, Mailboxes, Plan, Row, Sender, Stopped, Window, mailboxes }
 import sim
 import tasks
-import ./harness { Published, Shelf, plain_totals, published_totals, run, run_with }
+import ./harness {
+  Broken, Published, Shelf, only, plain_totals, published_totals, reading, run, run_with,
+}
 
 const plan = Plan { window_length: 60 }
 
@@ -15,13 +17,6 @@ fn Pages.write(edit self, take line: Text) { @written.push(line) }
 fn Pages.lines(self) -> List<Text> { @written }
 
 with Published = Shelf.new(), Diary = Pages {}, Mailboxes = mailboxes(plan)
-
-data Broken {}
-
-fn reading(time: Time, key: Int, value: Int) -> Reading { Reading { time, key, value } }
-
-// The row of a key that had one reading.
-fn only(key: Int, value: Int) -> Row { Row { key, count: 1, sum: value, min: value, max: value } }
 
 fn ten_minutes_and_a_late_one(edit sender: Sender) {
   for minute in 0..10 { sender.add(reading(60 * minute, 1, 1)) }

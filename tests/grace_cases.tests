@@ -1,15 +1,11 @@
 // Examples of `grace`, with their answers written out.
-import heavykeys { Late, Mailboxes, Plan, Reading, Row, Sender, Time, TooEarly, mailboxes }
+import heavykeys { Late, Mailboxes, Plan, Reading, Row, Sender, TooEarly, mailboxes }
 import tasks
-import ./harness { Published, Shelf, plain_totals, published_totals, run }
+import ./harness { Broken, Published, Shelf, published_sums, published_totals, reading, run }
 
 const plan = Plan { window_length: 60, grace: 10 }
 
 with Published = Shelf.new(), Mailboxes = mailboxes(plan)
-
-data Broken {}
-
-fn reading(time: Time, key: Int, value: Int) -> Reading { Reading { time, key, value } }
 
 // Adds the readings one at a time, and returns the times of those that were late.
 fn add_each(edit sender: Sender, readings: [Reading]) -> List<Int> {
@@ -19,13 +15,6 @@ fn add_each(edit sender: Sender, readings: [Reading]) -> List<Int> {
   }
 
   late
-}
-
-// Each published window's start, count and sum.
-fn published_sums() -> List<(Int, Int, i128)> {
-  published_totals().map(((start, rows)) => {
-    (start, rows.sum(row => row.count), rows.sum(row => row.sum))
-  })
 }
 
 const first_slice: List<Reading> = [

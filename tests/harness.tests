@@ -1,6 +1,6 @@
-// Runs a whole stage as a user would, and keeps what it publishes.
+// What the tests here share. It runs a whole stage as a user would, and keeps what it publishes.
 import cores
-import heavykeys { Plan, Reading, Row, Sender, Stopped, Window }
+import heavykeys { Plan, Reading, Row, Sender, Stopped, ThreadCount, Time, Window }
 import ../stage/plain { plain_rows }
 
 pub locked port Published = Shelf { put, all }
@@ -30,6 +30,13 @@ pub fn published_totals() -> List<(Int, List<Row>)> {
   Published.all().map(window => (Int(window.start), window.rows))
 }
 
+// Each published window's start, count and sum.
+pub fn published_sums() -> List<(Int, Int, i128)> {
+  published_totals().map(((start, rows)) => {
+    (start, rows.sum(row => row.count), rows.sum(row => row.sum))
+  })
+}
+
 // What one thread would count: each window's start and rows, in order.
 pub fn plain_totals(window_length: Int, readings: [Reading]) -> List<(Int, List<Row>)> {
   starts = readings.map(reading => reading.time - reading.time % window_length)
@@ -37,4 +44,35 @@ pub fn plain_totals(window_length: Int, readings: [Reading]) -> List<(Int, List<
     inside = readings.filter(reading => 0 <= reading.time - start < window_length)
     (start, plain_rows(inside.map(reading => (reading.key, reading.value))))
   })
+}
+
+pub fn reading(time: Time, key: Int, value: Int) -> Reading { Reading { time, key, value } }
+
+// The row of a key that had one reading.
+pub fn only(key: Int, value: Int) -> Row {
+  Row { key, count: 1, sum: value, min: value, max: value }
+}
+
+// The failure of a caller's `feed` or `publish`.
+pub data Broken {}
+
+// Generated numbers are small, so that they often coincide.
+pub type Few = Int where 1 <= it <= 3
+pub type UpToFour = Int where 1 <= it <= 4
+pub type Short = Int where 0 <= it <= 4
+
+// A tiny stage. `room` is the size of its batches and queues, and how many windows can be open.
+pub data Shape { length: Few, workers: Few, mergers: Few, room: Few }
+
+pub fn Shape.plan(self, senders: ThreadCount) -> Plan {
+  Plan {
+    window_length: @length,
+    senders,
+    workers: @workers,
+    mergers: @mergers,
+    review_every: 3,
+    batch_size: @room,
+    queue_size: @room,
+    max_open_windows: @room,
+  }
 }

@@ -1,15 +1,10 @@
 // Examples of `max_jump`, with their answers written out.
-import heavykeys { Late, Mailboxes, Plan, Reading, Row, Time, TooEarly, mailboxes }
-import ./harness { Published, Shelf, published_totals, run }
+import heavykeys { Late, Mailboxes, Plan, Reading, Row, TooEarly, mailboxes }
+import ./harness { Published, Shelf, only, published_totals, reading, run }
 
 const plan = Plan { window_length: 60, max_jump: 5 }
 
 with Published = Shelf.new(), Mailboxes = mailboxes(plan)
-
-fn reading(time: Time, key: Int, value: Int) -> Reading { Reading { time, key, value } }
-
-// The row of a key that had one reading.
-fn only(key: Int, value: Int) -> Row { Row { key, count: 1, sum: value, min: value, max: value } }
 
 const bad_slice: List<Reading> = [reading(5, 1, 10), reading(86_405, 2, 20), reading(6, 1, 30)]
 

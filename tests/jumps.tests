@@ -3,7 +3,7 @@ import heavykeys {
   Late, Mailboxes, Plan, Reading, Sender, Stopped, Time, TooEarly, Window, mailboxes,
 }
 import random
-import ./harness { Published, Shelf, plain_totals, published_totals, run }
+import ./harness { Few, Published, Shelf, plain_totals, published_totals, run }
 
 const plan = Plan { window_length: 60, max_jump: 5 }
 
@@ -84,7 +84,6 @@ fn plain_verdict(rules: Plan, calls: [Call]) -> Verdict {
   verdict
 }
 
-type Few = Int where 1 <= it <= 3
 type Soon = Int where 0 <= it <= 20
 
 // Small times often fall on either side of a limit, and a bad clock may say anything.

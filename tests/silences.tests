@@ -2,13 +2,12 @@
 // and the other windows don't change.
 import heavykeys { Late, Mailboxes, Plan, Reading, Row, Sender, TooEarly, Window, mailboxes }
 import tasks
-import ./harness { Published, Shelf, plain_totals, published_totals, run }
+import ./harness { Few, Published, Shape, Shelf, plain_totals, published_totals, run }
 
 with Published = Shelf.new()
 
 const senders = 2
 
-type Few = Int where 1 <= it <= 3
 type Grace = Int where 0 <= it <= 8
 type Pause = Int where 0 <= it <= 6
 
@@ -16,7 +15,7 @@ type Pause = Int where 0 <= it <= 6
 type Action = add(Grace, Few) | advance | finish
 
 data Step { is_second: Bool, pause: Pause, action: Action }
-data Shape { length: Few, grace: Grace, max_jump: Few?, workers: Few, mergers: Few, room: Few }
+data Setup { shape: Shape, grace: Grace, max_jump: Few? }
 
 fn Step.sender(self) -> Int {
   if @is_second { 1 } else { 0 }
@@ -28,20 +27,8 @@ fn reading_at(time: Int, delay: Int, key: Int) -> Reading {
   Reading { time: max(time - delay, 0), key, value: time }
 }
 
-fn Shape.plan(self) -> Plan {
-  Plan {
-    window_length: @length,
-    senders,
-    workers: @workers,
-    mergers: @mergers,
-    review_every: 3,
-    batch_size: @room,
-    queue_size: @room,
-    max_open_windows: @room,
-    max_jump: @max_jump,
-    grace: @grace,
-    publish_empty: true,
-  }
+fn Setup.plan(self) -> Plan {
+  Plan { ..@shape.plan(senders), max_jump: @max_jump, grace: @grace, publish_empty: true }
 }
 
 // Takes this sender's steps, skipping the readings that are refused. It calls `before` for each
@@ -100,11 +87,11 @@ fn plain_published(plan: Plan, steps: [Step], have_all_returned: Bool) -> List<(
 }
 
 test "after each step of either sender, just the plain rules' windows have been published" (
-  shape: Shape,
+  setup: Setup,
   steps: List<Step>,
 ) {
   // The steps are an hour apart, and would fall out of order if one sender waited for the other.
-  plan = Plan { ..shape.plan(), max_open_windows: Int.max_value() }
+  plan = Plan { ..setup.plan(), max_open_windows: Int.max_value() }
   with Mailboxes = mailboxes(plan) {
     simulate(only: [], () => run(plan, (edit sender) => {
       take_steps(edit sender, steps, at => {
@@ -126,20 +113,20 @@ fn publish_all(plan: Plan, steps: [Step]) -> List<Window> {
 }
 
 test "however the threads are timed, there are no gaps, and the other windows are as without it" (
-  shape: Shape,
+  setup: Setup,
   steps: List<Step>,
 ) {
-  plan = shape.plan()
+  plan = setup.plan()
   windows = simulate(only: [], () => publish_all(plan, steps))
   expect windows.map(window => (Int(window.start), window.rows))
     == plain_published(plan, steps, true)
 
   for at in 1..windows.size {
-    expect windows[at].start == windows[at - 1].start + shape.length
+    expect windows[at].start == windows[at - 1].start + plan.window_length
   }
 
   for window in windows.filter(window => window.rows.is_empty()) {
-    expect window.loads == List.filled(shape.workers, 0) and window.duplicated_rows == 0
+    expect window.loads == List.filled(plan.workers, 0) and window.duplicated_rows == 0
   }
 
   expect windows.filter(window => not window.rows.is_empty())

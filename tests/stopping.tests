@@ -3,7 +3,9 @@ import cores
 import heavykeys { Mailboxes, Plan, Reading, Row, Stopped, Time, mailboxes, run_thread }
 import sim
 import tasks
-import ./harness { Published, Shelf, plain_totals, published_totals, run }
+import ./harness {
+  Broken, Published, Shelf, UpToFour, plain_totals, published_totals, run, run_with,
+}
 
 const plan = Plan {
   window_length: 2,
@@ -19,8 +21,6 @@ const plan = Plan {
 const readings: List<Reading> = List.filled_by(8, time => Reading { time, key: time, value: 1 })
 
 with Published = Shelf.new(), Mailboxes = mailboxes(plan)
-
-data Broken {}
 
 // Returns how many windows were published, and expects them to be the first ones, in full.
 fn complete_windows() -> Int {
@@ -132,21 +132,20 @@ test "a batch that's dropped after a deadline has passed isn't forgotten" {
 test "a deadline that passes while the last windows are being saved is reported" {
   roomy = Plan { window_length: 2, senders: 2 }
   with Mailboxes = mailboxes(roomy) {
-    expect tasks.limit_waits(3500ms, () => cores.each(roomy.threads(), thread => {
-      run_thread(
-        thread,
+    expect tasks.limit_waits(3500ms, () => {
+      run_with(
+        roomy,
         (edit sender) => sender.add_all(readings),
         window => {
           if tasks.sleep(1s) is :woke { Published.put(window) }
         },
       )
-    })) fails Stopped {}
+    }) fails Stopped {}
   }
 
   expect complete_windows() == 3
 }
 
-type Few = Int where 1 <= it <= 4
 type Deadline = for_all | for_publisher
 
 // If the feeds fail, that's half a minute before the deadline, which still stops the stage at once.
@@ -181,9 +180,9 @@ fn stop_while_publishing(shape: Plan, cause: Cause, last: Int, end: Time = readi
 
 test "a stop during any window is reported, and no later window is published" (
   cause: Cause,
-  last: Few,
-  mergers: Few,
-  room: Few,
+  last: UpToFour,
+  mergers: UpToFour,
+  room: UpToFour,
 ) {
   shape = Plan { ..plan, mergers, queue_size: room, max_open_windows: room }
   with Mailboxes = mailboxes(shape) {
@@ -213,7 +212,7 @@ test "a failure doesn't publish an empty window that has ended, if a sender stil
   expect published_totals() == plain_totals(2, [readings[0], readings[0]]) + [(2, []), (4, [])]
 }
 
-test "a stop during an empty window ends a silence of any length" (cause: Cause, last: Few) {
+test "a stop during an empty window ends a silence of any length" (cause: Cause, last: UpToFour) {
   filled = Plan { ..plan, publish_empty: true }
   end = Int.max_value()
   with Mailboxes = mailboxes(filled) {
@@ -260,7 +259,7 @@ fn Mishap.happen(self) fails Broken {
 test "however a thread ends early, the others end too, and only that one reports it" (
   mishap: Mishap,
   is_in_feed: Bool,
-  last: Few,
+  last: UpToFour,
 ) {
   sim.allow_panics(1)
   windows_before = last - 1

@@ -1,13 +1,11 @@
 // A straggler is a reading like any other, and its window is published just when its grace is over.
 import heavykeys { Mailboxes, Plan, Reading, mailboxes }
 import tasks
-import ./harness { Published, Shelf, plain_totals, published_totals, run }
+import ./harness { Broken, Few, Published, Shelf, Short, plain_totals, published_totals, run }
 
 with Published = Shelf.new()
 
 const plan = Plan { window_length: 60, grace: 10, max_spread: 2, review_every: 100, batch_size: 10 }
-
-data Broken {}
 
 fn many(count: Size, time: Int, key: Int) -> List<Reading> {
   List.filled(count, Reading { time, key, value: 1 })
@@ -40,11 +38,9 @@ test "stragglers are spread if their key was heavy, even if it cools before thei
   expect Published.all()[0].loads.sorted() == [0, 0, 10, 20]
 }
 
-type Few = Int where 1 <= it <= 3
 type Grace = Int where 0 <= it <= 10
-type Pause = Int where 0 <= it <= 4
 
-data Step { pause: Pause, delay: Grace, key: Few }
+data Step { pause: Short, delay: Grace, key: Few }
 
 test "after each reading, just the windows whose grace is over have been published, in full" (
   length: Few,

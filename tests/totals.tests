@@ -1,35 +1,18 @@
 // Every window is published once, in order, with the totals that one thread would count.
 import heavykeys { Late, Mailboxes, Plan, Reading, Row, mailboxes }
-import ./harness { Published, Shelf, plain_totals, published_totals, run }
+import ./harness { Few, Published, Shape, Shelf, Short, plain_totals, published_totals, run }
 
 with Published = Shelf.new()
 
-type Few = Int where 1 <= it <= 3
-type Pause = Int where 0 <= it <= 4
+data Step { sender: Few, pause: Short, key: Few, value: Int }
 
-data Shape {
-  workers: Few,
-  mergers: Few,
-  length: Few,
+test "any plan and any order of threads give the plain totals" (
+  shape: Shape,
   review_every: Few,
   batch_size: Few,
-  room: Few,
-}
-
-data Step { sender: Few, pause: Pause, key: Few, value: Int }
-
-test "any plan and any order of threads give the plain totals" (shape: Shape, steps: List<Step>) {
-  plan = Plan {
-    window_length: shape.length * 3,
-    senders: 3,
-    workers: shape.workers,
-    mergers: shape.mergers,
-    review_every: shape.review_every,
-    batch_size: shape.batch_size,
-    queue_size: shape.room,
-    max_open_windows: shape.room,
-  }
-
+  steps: List<Step>,
+) {
+  plan = Plan { ..shape.plan(3), window_length: shape.length * 3, review_every, batch_size }
   var feeds = List.filled(3, List<Reading>()), time = 0
   for Step { sender, pause, key, value } in steps {
     time += pause

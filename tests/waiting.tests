@@ -1,9 +1,8 @@
 // What a slow or quiet thread does to the others. Time is simulated, so a sleep ends only once all
 // the other threads have done what they can.
-import cores
-import heavykeys { Mailboxes, Plan, Reading, mailboxes, run_thread }
+import heavykeys { Mailboxes, Plan, Reading, mailboxes }
 import tasks
-import ./harness { Published, Shelf, published_totals, run }
+import ./harness { Published, Shelf, published_totals, run, run_with }
 
 locked port Fed = Counter { add, total }
 
@@ -82,26 +81,23 @@ test "a sender doesn't wait for one that's in the same window, and still in the 
 test "a slow publisher holds stragglers back too" {
   patient = Plan { ..plan, senders: 1, grace: 20, batch_size: 2 }
   with Mailboxes = mailboxes(patient) {
-    cores.each(
-      patient.threads(),
-      thread => run_thread(
-        thread,
-        (edit sender) => {
-          for time in 0..500 {
-            sender.advance_to(time + 20)
-            sender.add(Reading { time, key: time, value: 1 })
-            Fed.add()
-          }
-        },
-        window => {
-          if window.start == 0 {
-            _ = tasks.sleep(1h)
-            expect Fed.total() < 60
-          }
+    run_with(
+      patient,
+      (edit sender) => {
+        for time in 0..500 {
+          sender.advance_to(time + 20)
+          sender.add(Reading { time, key: time, value: 1 })
+          Fed.add()
+        }
+      },
+      window => {
+        if window.start == 0 {
+          _ = tasks.sleep(1h)
+          expect Fed.total() < 60
+        }
 
-          Published.put(window)
-        },
-      ),
+        Published.put(window)
+      },
     )
   }
 
@@ -128,25 +124,22 @@ test "a sender with many batches isn't held up while it's within its windows" {
 }
 
 test "a slow publisher holds the senders back" {
-  cores.each(
-    plan.threads(),
-    thread => run_thread(
-      thread,
-      (edit sender) => {
-        for time in 0..500 {
-          sender.add(Reading { time, key: time, value: 1 })
-          Fed.add()
-        }
-      },
-      window => {
-        if window.start == 0 {
-          _ = tasks.sleep(1h)
-          expect Fed.total() < 60
-        }
+  run_with(
+    plan,
+    (edit sender) => {
+      for time in 0..500 {
+        sender.add(Reading { time, key: time, value: 1 })
+        Fed.add()
+      }
+    },
+    window => {
+      if window.start == 0 {
+        _ = tasks.sleep(1h)
+        expect Fed.total() < 60
+      }
 
-        Published.put(window)
-      },
-    ),
+      Published.put(window)
+    },
   )
 
   expect published_totals().size == 500
