@@ -3,14 +3,13 @@
 import cores
 import heavykeys { Mailboxes, Plan, Reading, Stopped, Time, Window }
 import tasks
-import unix { Process }
+import ./usage { expect_level_memory }
 
 const plan = Plan { window_length: 1, publish_empty: true }
 const megabytes_of_slack = 16
 
 data OutOfTurn { start: Int }
 data Miscounted { windows: Int }
-data Grew { from_megabytes: Int, to_megabytes: Int }
 data NotStopped { by: Text }
 
 locked port Published = Counter { add, total }
@@ -45,23 +44,13 @@ fn run_until(end: Time) {
   }
 }
 
-// Returns the most memory that this process has had, once it has published that many windows.
-fn peak_megabytes(windows: Time) -> Int {
-  run_until(windows)
-  :ok(_, _, bytes) = Process.resource_usage() else panic("a process can read its own usage")
-  bytes >> 20
-}
-
 fn is_endless_run_stopped() -> Bool {
   run_until(Int.max_value()) catch problem { return problem is Stopped(_) }
   false
 }
 
 fn main() {
-  short = peak_megabytes(1000)
-  long = peak_megabytes(10_000_000)
-  Console.print("{short} MB after a short silence, and {long} MB after a long one")
-  if long > short + megabytes_of_slack { fail Grew { from_megabytes: short, to_megabytes: long } }
+  expect_level_memory(megabytes_of_slack, () => run_until(1000), () => run_until(10_000_000))
 
   if not tasks.limit_waits(200ms, is_endless_run_stopped) { fail NotStopped { by: "a deadline" } }
   (is_stopped, _) = tasks.race(is_endless_run_stopped, () => tasks.sleep(200ms))

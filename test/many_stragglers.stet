@@ -2,12 +2,11 @@
 // Keeping the stragglers would take gigabytes.
 import cores
 import heavykeys { Mailboxes, Plan, Reading, Window }
-import unix { Process }
+import ./usage { expect_level_memory }
 
 const megabytes_of_slack = 16
 
 data Miscounted { start: Int }
-data Grew { from_megabytes: Int, to_megabytes: Int }
 
 fn check(window: Window, count: Int) {
   if window.row(7)?.count != count or window.loads.sum() != count {
@@ -15,8 +14,7 @@ fn check(window: Window, count: Int) {
   }
 }
 
-// Returns the most memory that this process has had, once it has counted that many slices.
-fn peak_megabytes(plan: Plan, slices: Int) -> Int {
+fn count_slices(plan: Plan, slices: Int) {
   slice = List.filled_by(10_000, at => Reading { time: 59 + at % 2, key: 7, value: 1 })
   with Mailboxes = heavykeys.mailboxes(plan) {
     cores.each(plan.threads(), thread => {
@@ -29,18 +27,18 @@ fn peak_megabytes(plan: Plan, slices: Int) -> Int {
       )
     })
   }
-
-  :ok(_, _, bytes) = Process.resource_usage() else panic("a process can read its own usage")
-  bytes >> 20
 }
 
 fn main() {
   plan = Plan { window_length: 60, grace: 10, workers: 4, max_spread: 2 }
-  few = peak_megabytes(plan, 2000)
-  _ = peak_megabytes(plan, 20_000)
+  expect_level_memory(
+    megabytes_of_slack,
+    () => count_slices(plan, 2000),
+    () => {
+      count_slices(plan, 20_000)
 
-  // It isn't only a review that sends stragglers on.
-  many = peak_megabytes(Plan { ..plan, review_every: Int.max_value() }, 2000)
-  Console.print("{few} MB after a few slices, and {many} MB after many")
-  if many > few + megabytes_of_slack { fail Grew { from_megabytes: few, to_megabytes: many } }
+      // It isn't only a review that sends stragglers on.
+      count_slices(Plan { ..plan, review_every: Int.max_value() }, 2000)
+    },
+  )
 }

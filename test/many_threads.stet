@@ -1,18 +1,13 @@
 // A backlog with many workers, or many senders, mustn't need a longer queue to be quick. This goes
 // by processor time, since other scripts run beside it.
 import heavykeys { Plan, Reading }
-import unix { Process }
 import ../bench/threaded
+import ./usage { processor_time }
 
 const most_times_longer = 4
 
 data Miscounted { title: Text }
 data Slow { title: Text }
-
-fn processor_time() -> Duration {
-  :ok(user, system, _) = Process.resource_usage() else panic("a process can read its own usage")
-  1us * (user + system)
-}
 
 fn time_backlog(title: Str, plan: Plan, minutes: Size, towers: Size) -> Duration {
   feed = List.filled_by(minutes * towers, at => Reading {
