@@ -1,10 +1,11 @@
 // Runs large loads on real threads, which the other tests only simulate, and compares every window
 // with a count on one thread.
-import heavykeys { Plan, Reading, Row }
+import heavykeys { Plan, Reading }
 import random
 import ../bench/one_thread
 import ../bench/threaded
 import ../demo/traffic { Network, minute }
+import ../tests/plain_rules { with_gaps_filled }
 
 // The stadium's percentage of the traffic, minute by minute.
 const crowd = [0, 70, 70, 10, 0]
@@ -27,22 +28,9 @@ fn check(title: Str, plan: Plan, network: Network) {
   start = Clock.monotonic()
   windows = threaded.count(plan, feeds)
   Console.print("{title}: {windows.size} windows in {Clock.monotonic() - start}")
-  var expected = one_thread.count(plan.window_length, feeds)
-  if plan.publish_empty { expected = with_gaps_filled(plan.window_length, expected) }
+  latest = feeds.flat_map(feed => feed.map(reading => Int(reading.time))).max() else 0
+  expected = with_gaps_filled(plan, one_thread.count(plan.window_length, feeds), latest)
   if windows.map(window => (Int(window.start), window.rows)) != expected { fail Mismatch { title } }
-}
-
-fn with_gaps_filled(window_length: Int, windows: one_thread.Totals) -> one_thread.Totals {
-  var filled = List<(Int, List<Row>)>()
-  for window in windows {
-    while filled.last()?.0 is some(start) and start + window_length < window.0 {
-      filled.push((start + window_length, []))
-    }
-
-    filled.push(window)
-  }
-
-  filled
 }
 
 fn main() {

@@ -1,8 +1,8 @@
 // Whenever a feed fails, and whatever the others are doing, every window that all of them had
 // closed is published in full, no open one is, and the failure is reported as soon as that's done.
-import heavykeys { Mailboxes, Plan, Reading, Row, Sender, mailboxes }
+import heavykeys { Mailboxes, Plan, Reading, Sender, mailboxes }
 import tasks
-import ./harness { Few, Published, Shape, Shelf, Short, plain_totals, published_totals, run_with }
+import ./harness { Few, Published, Shape, Shelf, Short, plain_closed, published_totals, run_with }
 
 const senders = 3
 
@@ -64,19 +64,6 @@ fn Feed.run(self, edit sender: Sender, grace: Int, is_sudden: Bool) {
   if tasks.is_canceled() { return }
   Progress.ask(sender.index, end_of_time)
   if not is_sudden { Progress.reach(sender.index) }
-}
-
-// The windows that one thread would count, of those that a sender at `time` has closed.
-fn plain_closed(plan: Plan, readings: [Reading], time: Int) -> List<(Int, List<Row>)> {
-  length = plan.window_length
-  var windows = plain_totals(length, readings)
-  if plan.publish_empty and windows.first()?.0 is some(first) {
-    for start in first..time by length {
-      if not windows.any(window => window.0 == start) { windows.push((start, [])) }
-    }
-  }
-
-  windows.sorted_by(window => window.0).filter(window => window.0 + length + plan.grace <= time)
 }
 
 test "a failed feed loses no closed window, publishes no open one and cancels no save" (

@@ -2,6 +2,7 @@
 import cores
 import heavykeys { Plan, Reading, Row, Sender, Stopped, ThreadCount, Time, Window }
 import ../stage/plain { plain_rows }
+import ./plain_rules { Windows, is_closed, with_gaps_filled }
 
 pub locked port Published = Shelf { put, all }
 
@@ -26,7 +27,7 @@ pub fn run_with<E: Copy>(
   cores.each(plan.threads(), thread => heavykeys.run_thread(thread, feed, publish))
 }
 
-pub fn published_totals() -> List<(Int, List<Row>)> {
+pub fn published_totals() -> Windows {
   Published.all().map(window => (Int(window.start), window.rows))
 }
 
@@ -38,12 +39,18 @@ pub fn published_sums() -> List<(Int, Int, i128)> {
 }
 
 // What one thread would count: each window's start and rows, in order.
-pub fn plain_totals(window_length: Int, readings: [Reading]) -> List<(Int, List<Row>)> {
+pub fn plain_totals(window_length: Int, readings: [Reading]) -> Windows {
   starts = readings.map(reading => reading.time - reading.time % window_length)
   Set.of(starts).keys().sorted().map(start => {
     inside = readings.filter(reading => 0 <= reading.time - start < window_length)
     (start, plain_rows(inside.map(reading => (reading.key, reading.value))))
   })
+}
+
+// The windows that should be out once each sender's latest time has reached `latest`.
+pub fn plain_closed(plan: Plan, readings: [Reading], latest: Int) -> Windows {
+  windows = with_gaps_filled(plan, plain_totals(plan.window_length, readings), latest)
+  windows.filter(((start, _)) => is_closed(plan, start, latest))
 }
 
 pub fn reading(time: Time, key: Int, value: Int) -> Reading { Reading { time, key, value } }

@@ -4,12 +4,11 @@ import heavykeys {
 }
 import random
 import ./harness { Few, Published, Shelf, plain_totals, published_totals, run }
+import ./plain_rules { PlainSender, Refusal }
 
 const plan = Plan { window_length: 60, max_jump: 5 }
 
 with Published = Shelf.new(), Mailboxes = mailboxes(plan)
-
-type Refusal = late(Int) | too_early(Int)
 
 // Adds the readings, skipping each one that's refused. Returns the refusals, with their times.
 fn add_skipping(edit sender: Sender, readings: [Reading]) -> List<Refusal> {
@@ -57,31 +56,16 @@ fn make_calls(edit sender: Sender, calls: [Call]) -> List<Refusal> {
   refusals
 }
 
-data Verdict { taken: List<Reading> = [], refusals: List<Refusal> = [] }
-
-// What one sender should make of these calls, going by README.md's rules a reading at a time.
-fn plain_verdict(rules: Plan, calls: [Call]) -> Verdict {
-  var verdict = Verdict {}, latest: Int? = none
+fn plain_sender_after(rules: Plan, calls: [Call]) -> PlainSender {
+  var sender = PlainSender { plan: rules }
   for call in calls {
     match call {
-      :advance(time) => latest = max(latest else 0, time)
-      :add(readings) => for reading in readings {
-        window = reading.time / rules.window_length
-        jump = window - (latest else reading.time) / rules.window_length
-        closes_at = i128(window * rules.window_length) + rules.window_length + rules.grace
-        if (latest else 0) >= closes_at {
-          verdict.refusals.push(:late(reading.time))
-        } else if rules.max_jump is some(limit) and jump > limit {
-          verdict.refusals.push(:too_early(reading.time))
-        } else {
-          verdict.taken.push(reading)
-          latest = max(latest else 0, reading.time)
-        }
-      }
+      :add(readings) => for reading in readings { sender.add(reading) }
+      :advance(time) => sender.advance_to(time)
     }
   }
 
-  verdict
+  sender
 }
 
 type Soon = Int where 0 <= it <= 20
@@ -125,14 +109,14 @@ test "whatever the clocks say, each sender refuses just what the plain rules do"
   }
 
   feeds = [first, second].map(steps => steps.map(step => step.call()))
-  verdicts = feeds.map(calls => plain_verdict(rules, calls))
+  models = feeds.map(calls => plain_sender_after(rules, calls))
   with Mailboxes = mailboxes(rules) {
     simulate(only: [], () => run(rules, (edit sender) => {
-      expect make_calls(edit sender, feeds[sender.index]) == verdicts[sender.index].refusals
+      expect make_calls(edit sender, feeds[sender.index]) == models[sender.index].refusals
     }))
   }
 
-  expect published_totals() == plain_totals(length, verdicts.flat_map(verdict => verdict.taken))
+  expect published_totals() == plain_totals(length, models.flat_map(model => model.taken))
 }
 
 const bad_tower = 99

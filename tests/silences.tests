@@ -1,8 +1,9 @@
 // With `publish_empty`, just the plain rules' empty windows come out, each as soon as it closes,
 // and the other windows don't change.
-import heavykeys { Late, Mailboxes, Plan, Reading, Row, Sender, TooEarly, Window, mailboxes }
+import heavykeys { Late, Mailboxes, Plan, Reading, Sender, TooEarly, Window, mailboxes }
 import tasks
 import ./harness { Few, Published, Shape, Shelf, plain_totals, published_totals, run }
+import ./plain_rules { PlainSender, Windows, with_gaps_filled }
 
 with Published = Shelf.new()
 
@@ -46,44 +47,24 @@ fn take_steps(edit sender: Sender, steps: [Step], before: fn(Int)) {
   }
 }
 
-data PlainSender { latest: Int? = none, has_returned: Bool = false }
-
-fn PlainSender.has_closed(self, plan: Plan, start: Int) -> Bool {
-  @has_returned or (@latest else 0) >= start + plan.window_length + plan.grace
-}
-
-// What should have been published after these steps, going by README.md's rules.
-fn plain_published(plan: Plan, steps: [Step], have_all_returned: Bool) -> List<(Int, List<Row>)> {
-  length = plan.window_length
-  var all = List.filled(senders, PlainSender {}), taken = List<Reading>()
+// What should have been published after these steps.
+fn plain_published(plan: Plan, steps: [Step], have_all_returned: Bool) -> Windows {
+  var models = List.filled(senders, PlainSender { plan })
   for at, step in steps {
-    edit sender = all[step.sender()]
-    if sender.has_returned { continue }
+    edit model = models[step.sender()]
+    if model.has_returned { continue }
     time = time_of(steps, at)
     match step.action {
-      :add(delay, key) => {
-        reading = reading_at(time, delay, key)
-        jump = reading.time / length - (sender.latest else reading.time) / length
-        if plan.max_jump is some(limit) and jump > limit { continue }
-        if sender.has_closed(plan, reading.time / length * length) { continue }
-        taken.push(reading)
-        sender.latest = max(sender.latest else 0, reading.time)
-      }
-      :advance => sender.latest = max(sender.latest else 0, time)
-      :finish => sender.has_returned = true
+      :add(delay, key) => model.add(reading_at(time, delay, key))
+      :advance => model.advance_to(time)
+      :finish => model.has_returned = true
     }
   }
 
-  var windows = plain_totals(length, taken)
-  first = windows.first()?.0 else return []
-  latest = all.map(sender => sender.latest else 0).max() else 0
-  for start in first..=latest - length by length {
-    if not windows.any(window => window.0 == start) { windows.push((start, [])) }
-  }
-
-  windows
-    .sorted_by(window => window.0)
-    .filter(((start, _)) => have_all_returned or all.all(sender => sender.has_closed(plan, start)))
+  counted = plain_totals(plan.window_length, models.flat_map(model => model.taken))
+  latest = models.map(model => model.latest else 0).max() else 0
+  with_gaps_filled(plan, counted, latest)
+    .filter(((start, _)) => have_all_returned or models.all(model => model.has_closed(start)))
 }
 
 test "after each step of either sender, just the plain rules' windows have been published" (

@@ -1,7 +1,7 @@
 // A straggler is a reading like any other, and its window is published just when its grace is over.
 import heavykeys { Mailboxes, Plan, Reading, mailboxes }
 import tasks
-import ./harness { Broken, Few, Published, Shelf, Short, plain_totals, published_totals, run }
+import ./harness { Broken, Few, Published, Shelf, Short, plain_closed, published_totals, run }
 
 with Published = Shelf.new()
 
@@ -64,7 +64,6 @@ test "after each reading, just the windows whose grace is over have been publish
     readings.push(Reading { time: now - min(delay, grace), key, value: readings.size })
   }
 
-  all = plain_totals(length, readings)
   with Mailboxes = mailboxes(rules) {
     expect simulate(only: [], () => run(rules, (edit sender) => {
       var latest = 0
@@ -72,7 +71,7 @@ test "after each reading, just the windows whose grace is over have been publish
         sender.add(reading)
         latest = max(latest, reading.time)
         _ = tasks.sleep(1h)
-        expect published_totals() == all.filter(((start, _)) => start + length + grace <= latest)
+        expect published_totals() == plain_closed(rules, readings, latest)
       }
 
       fail Broken {}
@@ -80,5 +79,5 @@ test "after each reading, just the windows whose grace is over have been publish
   }
 
   latest = readings.map(reading => Int(reading.time)).max() else 0
-  expect published_totals() == all.filter(((start, _)) => start + length + grace <= latest)
+  expect published_totals() == plain_closed(rules, readings, latest)
 }
