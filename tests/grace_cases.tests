@@ -116,7 +116,7 @@ test "a window that's still in its grace isn't published after a failure" {
     fail Broken {}
   })) fails Broken {}
 
-  expect published_sums() == [] or published_sums() == [(0, 1, 10)]
+  expect published_sums() == [(0, 1, 10)]
 }
 
 test "every window closes when the feed returns" {

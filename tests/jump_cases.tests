@@ -86,7 +86,7 @@ test "a refusal that isn't caught stops the stage, and closes no window" {
     sender.add_all([reading(5, 1, 10), reading(61, 1, 1), reading(86_405, 2, 20)])
   })) fails TooEarly { time: 86_405, position: 2 }
 
-  expect published_totals() == [] or published_totals() == [(0, [only(1, 10)])]
+  expect published_totals() == [(0, [only(1, 10)])]
 }
 
 test "a reading that's too early in a long slice is refused at its own position" {
