@@ -1,7 +1,11 @@
-// Examples of `grace`, with their answers written out.
+// With `grace`, a straggler is a reading like any other, and its window is published just when its
+// grace is over.
 import heavykeys { Late, Mailboxes, Plan, Reading, Row, Sender, TooEarly, mailboxes }
 import tasks
-import ./harness { Broken, Published, Shelf, published_sums, published_totals, reading, run }
+import ./harness {
+  Broken, Few, Published, Shelf, Short, plain_closed, published_sums, published_totals, reading,
+  run,
+}
 
 const plan = Plan { window_length: 60, grace: 10 }
 
@@ -124,22 +128,6 @@ test "every window closes when the feed returns" {
   expect published_sums() == [(0, 1, 10), (60, 1, 1), (120, 1, 2)]
 }
 
-test "a heavy key's stragglers are spread like its other readings" {
-  spread = Plan { ..plan, workers: 4, max_spread: 2, review_every: 100, batch_size: 10 }
-  with Mailboxes = mailboxes(spread) {
-    run(spread, (edit sender) => {
-      sender.add_all(List.filled_by(10_000, at => reading(59 + at % 2, 7, 1)))
-      expect sender.heavy_keys() == [7]
-    })
-  }
-
-  expect published_sums() == [(0, 5000, 5000), (60, 5000, 5000)]
-  windows = Published.all()
-  expect windows.all(window => window.loads.sum() == 5000)
-  loads = List.filled_by(4, worker => windows.sum(window => window.loads[worker])).sorted()
-  expect loads[..2] == [0, 0] and loads[2..].all(load => 4500 <= load <= 5500)
-}
-
 const largest = Int.max_value()
 
 test "the largest grace keeps every window open" {
@@ -185,4 +173,96 @@ test "a longer grace loses fewer readings, and one as long as the delays loses n
     run(strict, (edit sender) => sender.add_all(readings.sorted_by(one => one.time)))
     expect published_totals() == totals
   }
+}
+
+const spreading = Plan { ..plan, max_spread: 2, review_every: 100, batch_size: 10 }
+
+fn many(count: Size, time: Int, key: Int) -> List<Reading> {
+  List.filled(count, Reading { time, key, value: 1 })
+}
+
+test "a heavy key's stragglers are spread like its other readings" {
+  with Mailboxes = mailboxes(spreading) {
+    run(spreading, (edit sender) => {
+      sender.add_all(List.filled_by(10_000, at => reading(59 + at % 2, 7, 1)))
+      expect sender.heavy_keys() == [7]
+    })
+  }
+
+  expect published_sums() == [(0, 5000, 5000), (60, 5000, 5000)]
+  windows = Published.all()
+  expect windows.all(window => window.loads.sum() == 5000)
+  loads = List.filled_by(4, worker => windows.sum(window => window.loads[worker])).sorted()
+  expect loads[..2] == [0, 0] and loads[2..].all(load => 4500 <= load <= 5500)
+}
+
+test "stragglers make their key heavy just when their review is due, and weren't spread before it" {
+  with Mailboxes = mailboxes(spreading) {
+    run(spreading, (edit sender) => {
+      sender.advance_to(60)
+      sender.add_all(many(99, 59, 7))
+      expect sender.heavy_keys() == []
+      sender.add_all(many(1, 59, 7))
+      expect sender.heavy_keys() == [7]
+    })
+  }
+
+  expect Published.all()[0].loads.sorted() == [0, 0, 0, 100]
+}
+
+test "stragglers are spread if their key was heavy, even if it cools before their window closes" {
+  seldom = Plan { ..spreading, heavy_per_mille: 800, max_spread: 4 }
+  with Mailboxes = mailboxes(seldom) {
+    run(seldom, (edit sender) => {
+      sender.add_all(many(100, 60, 7) + many(30, 59, 7) + many(70, 60, 8))
+      expect sender.heavy_keys() == []
+    })
+  }
+
+  // Their three batches go to the two workers that are neither key's home.
+  expect Published.all()[0].loads.sorted() == [0, 0, 10, 20]
+}
+
+type Grace = Int where 0 <= it <= 10
+
+data Step { pause: Short, delay: Grace, key: Few }
+
+test "after each reading, just the windows whose grace is over have been published, in full" (
+  length: Few,
+  room: Few,
+  grace: Grace,
+  steps: List<Step>,
+) {
+  rules = Plan {
+    window_length: length,
+    grace,
+    workers: 2,
+    review_every: 5,
+    batch_size: room,
+    queue_size: room,
+    max_open_windows: room,
+  }
+
+  var readings = List<Reading>(), now = 10
+  for Step { pause, delay, key } in steps {
+    now += pause
+    readings.push(Reading { time: now - min(delay, grace), key, value: readings.size })
+  }
+
+  with Mailboxes = mailboxes(rules) {
+    expect simulate(only: [], () => run(rules, (edit sender) => {
+      var latest = 0
+      for reading in readings {
+        sender.add(reading)
+        latest = max(latest, reading.time)
+        _ = tasks.sleep(1h)
+        expect published_totals() == plain_closed(rules, readings, latest)
+      }
+
+      fail Broken {}
+    })) fails Broken {}
+  }
+
+  latest = readings.map(reading => Int(reading.time)).max() else 0
+  expect published_totals() == plain_closed(rules, readings, latest)
 }
