@@ -1,43 +1,15 @@
-// However a stage ends early, its caller is told, and what it published is complete.
+// After a cancel, a time limit, a panic or a failure to publish, the caller is told, and what was
+// published is complete.
 import cores
-import heavykeys { Mailboxes, Plan, Reading, Row, Stopped, Time, mailboxes, run_thread }
+import heavykeys { Mailboxes, Plan, Row, Stopped, Time, mailboxes, run_thread }
 import sim
 import tasks
 import ./harness {
   Broken, Published, Shelf, UpToFour, plain_totals, published_totals, run, run_with,
 }
-
-const plan = Plan {
-  window_length: 2,
-  senders: 2,
-  workers: 2,
-  mergers: 2,
-  batch_size: 1,
-  queue_size: 1,
-  max_open_windows: 1,
-}
-
-// Each sender has these, for four windows.
-const readings: List<Reading> = List.filled_by(8, time => Reading { time, key: time, value: 1 })
+import ./tight_stage { complete_windows, plan, readings }
 
 with Published = Shelf.new(), Mailboxes = mailboxes(plan)
-
-// Returns how many windows were published, and expects them to be the first ones, in full.
-fn complete_windows() -> Int {
-  published = published_totals()
-  expect published == plain_totals(2, readings + readings).first_items(published.size)
-  published.size
-}
-
-test "a feed's failure is the one reported, and its open window is never published" {
-  count = each(0, 3, 8)
-  expect simulate(only: [], () => run(plan, (edit sender) => {
-    sender.add_all(if sender.index == 0 { readings[..] } else { readings[..count] })
-    if sender.index == 1 { fail Broken {} }
-  })) fails Broken {}
-
-  expect complete_windows() <= max(count - 1, 0) / 2
-}
 
 test "a failure to publish stops the stage, even if it's caught on its own thread" {
   simulate(only: [], () => cores.each(plan.threads(), thread => {
@@ -194,22 +166,6 @@ test "a stop during any window is reported, and no later window is published" (
   }
 
   expect complete_windows() == last
-}
-
-test "a failure doesn't publish an empty window that has ended, if a sender still has it open" {
-  filled = Plan { ..plan, grace: 4, publish_empty: true }
-  with Mailboxes = mailboxes(filled) {
-    expect simulate(only: [], () => run(filled, (edit sender) => {
-      sender.add(readings[0])
-      sender.advance_to(if sender.index == 0 { 100 } else { 10 })
-      if sender.index == 1 {
-        _ = tasks.sleep(1h)
-        fail Broken {}
-      }
-    })) fails Broken {}
-  }
-
-  expect published_totals() == plain_totals(2, [readings[0], readings[0]]) + [(2, []), (4, [])]
 }
 
 test "a stop during an empty window ends a silence of any length" (cause: Cause, last: UpToFour) {
