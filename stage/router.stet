@@ -1,6 +1,8 @@
-// The pure half of a sender. It gathers readings into batches, and picks a worker for each batch.
+// The pure half of a sender. It gathers readings into batches, each in a lane that says which
+// workers it may go to, and has the balancer choose among those.
 part router_blocks, router_proofs
 
+import ./balancer { Balancer, Candidates, steps }
 import ./batch { Batch, Entry, Spares, all_for, paired }
 import ./lanes { LaneMap, home_of }
 import ./plan { Plan, ThreadCount }
@@ -13,15 +15,6 @@ const prefetch_distance = 128
 
 // When the sifter is stuck, this many readings are taken one at a time before it's tried again.
 const plain_run = 32
-
-// Loads fade, so that a worker that was swamped an hour ago isn't avoided now. But only those that
-// have been sent do, so if that happened at every review, a low `review_every` would leave just the
-// waiting readings to choose by. Within a window, it happens once this many have been reviewed.
-const readings_per_fade = 65_536
-
-// Nothing is waiting at a window's end, so light traffic's loads can fade sooner there. They only
-// have to last until there's been time for each worker to get this many of a heavy key's batches.
-const turns_per_fade = 2
 
 pub data Shipment { worker: Int, batch: Batch }
 
@@ -59,22 +52,9 @@ pub proof fn only_home_packs(batch: Batch, worker: Int, plan: Plan) {
   }
 }
 
-// How far it is from one worker to another, wrapping round.
-spec fn steps(from: Int, to: Int, workers: Int) -> Int {
-  if from <= to { to - from } else { to + workers - from }
-}
-
 // How many times a batch holds a reading, if it's of that kind: a heavy key's, or ordinary.
 pub spec fn in_batch(batch: Batch, entry: Entry, as_heavy: Bool) -> Int {
   if (batch.heavy_key is not none) == as_heavy { batch.count_of(entry) } else { 0 }
-}
-
-// The `count` workers from `first` on, wrapping round. An ordinary lane has just one. A heavy key's
-// always start at its home, so senders that disagree about its share still pick the same workers.
-data Candidates { first: Int, count: Int }
-
-spec fn Candidates.has(self, worker: Int, workers: Int) -> Bool {
-  0 <= worker < workers and steps(@first, worker, workers) < @count
 }
 
 type Lane { candidates: Candidates, batch: Batch = Batch.new(none) }
@@ -84,16 +64,14 @@ pub type Router {
   spotter: Spotter,
   lane_map: LaneMap,
   lanes: List<Lane>,
-  // The readings that each worker has been sent, halved at each fade.
-  sent: List<Int>,
-  reviewed_since_fade: Int = 0,
+  balancer: Balancer,
   // The lane of the heaviest key.
   top_lane: Int? = none,
   sifter: Sifter = Sifter.new(),
   pub spares: Spares = Spares.new(),
   ready: Deque<Shipment> = Deque(),
 }
-  claim @spotter.plan == @plan and @sent.size == @plan.workers
+  claim @spotter.plan == @plan and @balancer.sent.size == @plan.workers
   // The lanes are those of the spotter's last review.
   claim are_laid_out(@lanes, @lane_map, @spotter.heavy, @plan)
   claim if @top_lane is some(lane) { @plan.workers <= lane < @lanes.size }
@@ -141,7 +119,7 @@ pub fn Router.new(plan: Plan, seed: Int) -> Router {
     lanes: List.filled_by(plan.workers, first => Lane {
       candidates: Candidates { first, count: 1 },
     }),
-    sent: List.filled(plan.workers, 0),
+    balancer: Balancer.new(plan.workers),
   }
 }
 
@@ -274,8 +252,8 @@ fn Router.dispatch(edit self, lane: Int) {
       and shipment.batch == before.batch
       and before.candidates.has(shipment.worker, @plan.workers)
       and every worker in 0..@plan.workers {
-        @sent[worker]
-            == (old @sent)[worker]
+        @balancer.sent[worker]
+            == (old @balancer).sent[worker]
               + (if worker == shipment.worker { before.batch.size() } else { 0 })
           and if before.candidates.has(worker, @plan.workers) {
             (old self).load(shipment.worker) <= (old self).load(worker)
@@ -284,54 +262,23 @@ fn Router.dispatch(edit self, lane: Int) {
   }
 
   if @lanes[lane].batch.size() == 0 { return }
-  candidates = @lanes[lane].candidates
-  worker = if candidates.count == 1 { candidates.first } else { least_loaded(candidates, @loads()) }
+  worker = @balancer.assign(
+    @lanes[lane].candidates,
+    @lanes[lane].batch.size(),
+    home => @lanes[home].batch.size(),
+  )
   successor = @spares.successor(@lanes[lane].batch)
   batch = replace(edit @lanes[lane].batch, successor)
-  @sent[worker] += batch.size()
   @ready.push_back(Shipment { worker, batch })
 }
 
 // The readings that wait in a worker's own lane count too, since they can't go anywhere else.
 spec fn Router.load(self, worker: Int) -> Int {
-  (@sent.get(worker) else 0) + (@lanes.get(worker)?.batch.size() else 0)
+  (@balancer.sent.get(worker) else 0) + (@lanes.get(worker)?.batch.size() else 0)
 }
 
-fn Router.loads(self) -> List<Int> {
-  claim result.size == @plan.workers and every worker, load in result { load == @load(worker) }
-
-  List.filled_by(@plan.workers, worker => @sent[worker] + @lanes[worker].batch.size())
-}
-
-// A tie goes to the worker nearest the key's home.
-fn least_loaded(candidates: Candidates, loads: [Int]) -> Int {
-  require 0 <= candidates.first < loads.size, candidates.count >= 1
-
-  claim any step in 0..candidates.count { result == (candidates.first + step) % loads.size }
-  claim every step in 0..candidates.count {
-    loads[result] <= loads[(candidates.first + step) % loads.size]
-  }
-
-  claim if candidates.count <= loads.size {
-    candidates.has(result, loads.size) and every worker, load in loads {
-      if candidates.has(worker, loads.size) { loads[result] <= load }
-    }
-  }
-
-  prove every worker in 0..loads.size {
-    worker == (candidates.first + steps(candidates.first, worker, loads.size)) % loads.size
-  }
-
-  var best = candidates.first
-  for step in 1..candidates.count {
-    worker = (candidates.first + step) % loads.size
-    if loads[worker] < loads[best] { best = worker }
-  }
-
-  best
-}
-
-// Empties the heavy keys' lanes, and makes new ones for the keys that are heavy now.
+// Empties the heavy keys' lanes, and makes new ones for the keys that are heavy now. It also lets
+// the workers' loads fade.
 pub fn Router.review(edit self) {
   proved require @has_room()
 
@@ -370,19 +317,9 @@ pub fn Router.review(edit self) {
   prove every key: Int { keys.has(key) == @spotter.heavy.has(key) }
   prove are_laid_out(@lanes, @lane_map, @spotter.heavy, @plan)
   @top_lane = @spotter.heaviest.map(key => @lane_map.lane_of(key))
-  @reviewed_since_fade += @plan.review_every
-  if @reviewed_since_fade >= readings_per_fade { @fade() }
+  @balancer.fade_after_review(@plan)
   prove holds_the_same(self, emptied)
 }
 
-// Call this once a window's readings have been flushed.
-pub fn Router.end_window(edit self) {
-  // A review sends a heavy key's batch, full or not.
-  largest_batch = min(@plan.batch_size, @plan.review_every)
-  if @reviewed_since_fade / (turns_per_fade * @plan.workers) >= largest_batch { @fade() }
-}
-
-inline fn Router.fade(edit self) {
-  for edit sent in @sent { sent /= 2 }
-  @reviewed_since_fade = 0
-}
+// Call this once a window's readings have been flushed. It lets the workers' loads fade.
+pub fn Router.end_window(edit self) { @balancer.fade_after_window(@plan) }

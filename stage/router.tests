@@ -144,10 +144,3 @@ test "routing stops at a reading from another window" {
   readings = [10, 19, each(9, 20), 15].map(time => Reading { time, key: 1, value: 1 })
   expect router.route(readings, 10, 10) == 2
 }
-
-test "the least loaded candidate is chosen, and never a worker outside them" {
-  loads = [4, 0, 9, 5, 4]
-  expect least_loaded(Candidates { first: 2, count: 1 }, loads) == 2
-  expect least_loaded(Candidates { first: 2, count: 4 }, loads) == 4
-  expect least_loaded(Candidates { first: 2, count: 5 }, loads) == 1
-}
