@@ -35,7 +35,7 @@ pub unique type Sender {
   // Stragglers don't pile up.
   claim @stragglers.size <= @router.plan.batch_size * @router.plan.workers
   // Each batch went to its keys' home, or to a worker that its heavy key may be spread over.
-  claim every sent in @outlet.sent { is_allowed(sent, @router.plan) }
+  claim every sent in @outlet.sent { went_to_right_worker(sent, @router.plan) }
 
 // A reading was refused, because its sender had already closed its window. `position` is its place
 // in the slice that was given to `add_all`.
@@ -131,7 +131,7 @@ pub fn Sender.add_all(edit self, readings: [Reading]) fails Late | TooEarly | St
     spec reached = position + max(count, 1)
     @latest = proof_only(latest_after((old self).latest, readings[..reached]))
     position += count
-    @send_batches(@window)
+    @send_ready_batches(@window)
   }
 }
 
@@ -161,7 +161,7 @@ inline fn Sender.take_some(edit self, readings: [Reading]) -> Size {
   count = if readings[0].time < @window_start() {
     @hold_stragglers(before_review)
   } else {
-    @route(before_review, @window, @span())
+    @route(before_review, @window, @next_move_offset())
   }
 
   prove before_review[..count] == readings[..count]
@@ -221,11 +221,11 @@ pub fn Sender.advance_to(edit self, time: Time) fails Stopped uses Mailboxes, ta
   claim @knows_time and @outlet.is_broken == (old @outlet.is_broken or fails)
 
   @knows_time = true
-  if time - @window_start() >= @span() {
+  if time - @window_start() >= @next_move_offset() {
     window = time / @window_length
     oldest_open = max(time - @grace, 0) / @window_length
     if window > @window {
-      @send_waiting(@window)
+      @empty_router(@window)
       @router.end_window()
     }
 
@@ -254,8 +254,9 @@ fn Sender.window_start(self) -> Time { @window * @window_length }
 
 fn Sender.open_from(self) -> Time { @oldest_open * @window_length }
 
-// How long it is from `window_start` until that window ends or the oldest one closes.
-fn Sender.span(self) -> Int {
+// How long after `window_start` a time has to be to move the sender on, which is when that window
+// ends or the oldest open one closes.
+fn Sender.next_move_offset(self) -> Int {
   @window_length + min(@grace - (@window_start() - @open_from()), 0)
 }
 
@@ -267,7 +268,7 @@ fn Sender.is_too_early(self, time: Time) -> Bool {
 // take the rest of this sender's readings even if another feed fails while those wait for room.
 fn Sender.finish(take self) {
   @outlet.note_returned(@ended_through())
-  @send_all()
+  @send_everything_held()
 
   // A sender claims that it has closed just the windows that its latest time has passed. The last
   // marker goes beyond those, so the outlet has to leave the sender before it sends that.
@@ -275,25 +276,25 @@ fn Sender.finish(take self) {
   outlet.mark(last_window)
 }
 
-fn Sender.send_all(edit self) {
+fn Sender.send_everything_held(edit self) {
   claim if succeeds {
-    has_taken_as(self, old self, []) and @has_sent_all() and @stragglers.is_empty()
+    has_taken_as(self, old self, []) and @is_router_empty() and @stragglers.is_empty()
   }
 
   claim @outlet.is_broken == (old @outlet.is_broken or fails)
 
-  @send_waiting(@window)
+  @empty_router(@window)
   @send_stragglers()
 }
 
 // The router has one window's readings at a time, so it's emptied before and after each of theirs.
 fn Sender.send_stragglers(edit self) {
   claim if succeeds { has_taken_as(self, old self, []) and @stragglers.is_empty() }
-  claim if succeeds and (old self).has_sent_all() { @has_sent_all() }
+  claim if succeeds and (old self).is_router_empty() { @is_router_empty() }
   claim @outlet.is_broken == (old @outlet.is_broken or fails)
 
   if @stragglers.is_empty() { return }
-  @send_waiting(@window)
+  @empty_router(@window)
   length = @window_length
   var held = @stragglers.take()
   held.sort_by_int(reading => reading.time / length)
@@ -301,11 +302,11 @@ fn Sender.send_stragglers(edit self) {
   var at = 0
   while at < held.size {
     invariant 0 <= at <= held.size
-      and @has_sent_all()
+      and @is_router_empty()
       and @outlet.is_broken == before.outlet.is_broken
     invariant has_routed(self, @window, before, @window, held[..at])
 
-    at += @send_run(held[at..])
+    at += @send_stragglers_of_one_window(held[at..])
   }
 
   // The list keeps its room for the next ones.
@@ -314,13 +315,13 @@ fn Sender.send_stragglers(edit self) {
 }
 
 // Sends the readings at the front that are in the same window as the first, and returns how many.
-fn Sender.send_run(edit self, readings: [Reading]) -> Size {
-  proved require @has_sent_all() and not readings.is_empty()
+fn Sender.send_stragglers_of_one_window(edit self, readings: [Reading]) -> Size {
+  proved require @is_router_empty() and not readings.is_empty()
   proved require readings[0].time / @window_length <= @window
 
   claim if succeeds {
     result <= readings.size
-      and @has_sent_all()
+      and @is_router_empty()
       and has_routed(self, @window, old self, @window, readings[..result])
   }
 
@@ -333,33 +334,34 @@ fn Sender.send_run(edit self, readings: [Reading]) -> Size {
       and has_routed(self, window, old self, @window, readings[..at])
 
     at += @route(readings[at..], window, @window_length)
-    @send_batches(window)
+    @send_ready_batches(window)
   }
 
-  @send_waiting(window)
+  @empty_router(window)
   at
 }
 
-// Sends all that the router has, which is that window's.
-fn Sender.send_waiting(edit self, window: Int) {
+// Sends all that the router has, in full batches or not. Those are that window's readings.
+fn Sender.empty_router(edit self, window: Int) {
   proved require window <= @window
 
   claim if succeeds {
-    has_routed(self, window, old self, window, []) and @has_sent_all()
+    has_routed(self, window, old self, window, []) and @is_router_empty()
   }
 
   claim @outlet.is_broken == (old @outlet.is_broken or fails)
 
   @router.flush()
-  @send_batches(window)
+  @send_ready_batches(window)
 }
 
-fn Sender.send_batches(edit self, window: Int) {
+// Sends the batches that the router has finished, and leaves those that it's still filling.
+fn Sender.send_ready_batches(edit self, window: Int) {
   proved require window <= @window
 
   claim if succeeds {
     has_routed(self, window, old self, window, [])
-      and if (old @router).is_flushed() { @has_sent_all() }
+      and if (old @router).is_flushed() { @is_router_empty() }
   }
 
   claim @outlet.is_broken == (old @outlet.is_broken or fails)
@@ -369,7 +371,7 @@ fn Sender.send_batches(edit self, window: Int) {
 
   while take @router.next_shipment() is some(shipment) {
     invariant @router.has_room() and @router.is_flushed() == (old @router).is_flushed()
-    invariant every sent in @outlet.sent { is_allowed(sent, @router.plan) }
+    invariant every sent in @outlet.sent { went_to_right_worker(sent, @router.plan) }
 
     heavy_key = shipment.batch.heavy_key
     @outlet.send(shipment.worker, window, :readings(take shipment.batch))

@@ -1,8 +1,8 @@
 // Terms and lemmas for the sender's proofs.
 part of heavykeys
 
-spec fn is_allowed(sent: Sent, plan: Plan) -> Bool {
-  sent.contents is :readings(batch) and router.is_allowed(batch, sent.target, plan)
+spec fn went_to_right_worker(sent: Sent, plan: Plan) -> Bool {
+  sent.contents is :readings(batch) and router.may_go_to(batch, sent.target, plan)
 }
 
 // The rule for closing a window, as the README gives it.
@@ -93,10 +93,10 @@ spec fn has_routed(after: Sender, to: Int, before: Sender, from: Int, readings: 
 spec fn has_followed(after: Sender, before: Sender, readings: [Reading]) -> Bool {
   after.latest == latest_after(before.latest, readings)
     and after.knows_time == (before.knows_time or not readings.is_empty())
-    and are_allowed(before, readings)
+    and refuses_none(before, readings)
 }
 
-spec fn are_allowed(before: Sender, readings: [Reading]) -> Bool {
+spec fn refuses_none(before: Sender, readings: [Reading]) -> Bool {
   every at in 0..readings.size {
     not jumps_too_far(before, readings, at) and not comes_late(before, readings, at)
   }
@@ -133,7 +133,9 @@ spec fn comes_late(before: Sender, readings: [Reading], at: Int) -> Bool {
 
 // Whether these readings are all for open windows, and too early to open or close any.
 spec fn Sender.is_unmoved_by(self, readings: [Reading]) -> Bool {
-  every reading in readings { @open_from() <= reading.time < @window_start() + @span() }
+  every reading in readings {
+    @open_from() <= reading.time < @window_start() + @next_move_offset()
+  }
 }
 
 spec fn count_in_window(readings: [Reading], length: Positive, window: Int, entry: Entry) -> Int {
@@ -144,8 +146,8 @@ spec fn count_in_window(readings: [Reading], length: Positive, window: Int, entr
   )
 }
 
-// Whether the router is empty. There may still be stragglers.
-spec fn Sender.has_sent_all(self) -> Bool {
+// There may still be stragglers, which wait outside the router.
+spec fn Sender.is_router_empty(self) -> Bool {
   every entry: Entry {
     every as_heavy: Bool { @router.held(entry, as_heavy) == 0 }
   }
@@ -166,7 +168,7 @@ proof fn all_in_one_window(readings: [Reading], length: Positive, window: Int) {
   }
 }
 
-// Readings that don't move a sender on are all allowed, and leave it in the same windows.
+// Readings that don't move a sender on are never refused, and leave it in the same windows.
 proof fn stays_put(now: Sender, before: Sender, readings: [Reading], from: Int, to: Int) {
   require 1 <= from <= to <= readings.size and has_followed(now, before, readings[..from])
   require now.window_length == before.window_length and now.grace == before.grace
@@ -174,8 +176,9 @@ proof fn stays_put(now: Sender, before: Sender, readings: [Reading], from: Int, 
 
   spec latest = latest_after(before.latest, readings[..to])
 
-  claim are_allowed(before, readings[..to])
-  claim now.latest <= latest < now.window_start() + now.span() and latest <= Int.max_value()
+  claim refuses_none(before, readings[..to])
+  claim now.latest <= latest < now.window_start() + now.next_move_offset()
+    and latest <= Int.max_value()
   claim latest / now.window_length == now.window
   claim max(latest - now.grace, 0) / now.window_length == now.oldest_open
 

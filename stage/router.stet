@@ -20,7 +20,7 @@ pub data Shipment { worker: Int, batch: Batch }
 
 // An ordinary batch goes to the home of all of its keys. A heavy key's goes to one of the first
 // `max_spread` workers from its home on, whichever sender it's from.
-pub spec fn is_allowed(batch: Batch, worker: Int, plan: Plan) -> Bool {
+pub spec fn may_go_to(batch: Batch, worker: Int, plan: Plan) -> Bool {
   0 <= worker < plan.workers
     and 1 <= batch.size() <= plan.batch_size
     and is_all_for(batch, worker, plan.workers)
@@ -43,7 +43,7 @@ pub spec fn is_all_for(batch: Batch, worker: Int, workers: ThreadCount) -> Bool 
 
 // A ledger packs only keys that were in a batch's `keys`, so no two workers pack the same one.
 pub proof fn only_home_packs(batch: Batch, worker: Int, plan: Plan) {
-  require is_allowed(batch, worker, plan)
+  require may_go_to(batch, worker, plan)
 
   claim every key in batch.keys { home_of(key, plan.workers) == worker }
 
@@ -75,7 +75,7 @@ pub type Router {
   // The lanes are those of the spotter's last review.
   claim are_laid_out(@lanes, @lane_map, @spotter.heavy, @plan)
   claim if @top_lane is some(lane) { @plan.workers <= lane < @lanes.size }
-  claim every shipment in @ready.items() { is_allowed(shipment.batch, shipment.worker, @plan) }
+  claim every shipment in @ready.items() { may_go_to(shipment.batch, shipment.worker, @plan) }
 
 // How many times a reading is here, waiting or ready, in that kind of batch.
 pub spec fn Router.held(self, entry: Entry, as_heavy: Bool) -> Int {
@@ -96,7 +96,7 @@ pub spec fn Router.is_flushed(self) -> Bool {
 
 // Whether `after` holds what `before` did, and each of these readings once more. Only those of a
 // key that was heavy are in a batch that can leave its home.
-pub spec fn has_taken(after: Router, before: Router, entries: [Entry]) -> Bool {
+pub spec fn has_gained(after: Router, before: Router, entries: [Entry]) -> Bool {
   every entry: Entry {
     every as_heavy: Bool {
       after.held(entry, as_heavy)
@@ -129,7 +129,7 @@ pub inline fn Router.route(edit self, readings: [Reading], start: Time, length: 
   proved require @has_room()
 
   claim result <= readings.size and are_within(readings[..result], start, length)
-  claim has_taken(self, old self, as_entries(readings[..result])) and @has_room()
+  claim has_gained(self, old self, as_entries(readings[..result])) and @has_room()
 
   can_sift = readings.size >= sifter.group and @lanes.size <= sifter.max_lanes
   var taken = if can_sift { @route_block(readings, start, length) } else { 0 }
@@ -139,7 +139,7 @@ pub inline fn Router.route(edit self, readings: [Reading], start: Time, length: 
     prove run[..taken] == readings[..taken]
   }
 
-  prove has_taken(self, old self, as_entries(readings[..taken]))
+  prove has_gained(self, old self, as_entries(readings[..taken]))
   taken
 }
 
@@ -160,12 +160,12 @@ inline fn Router.route_each(edit self, readings: [Reading], start: Time, length:
   proved require @has_room()
 
   claim result <= readings.size and are_within(readings[..result], start, length)
-  claim has_taken(self, old self, as_entries(readings[..result])) and @has_room()
+  claim has_gained(self, old self, as_entries(readings[..result])) and @has_room()
 
   (count, full_lane) =
     fill_lanes(edit @lanes, @lane_map, proof_only(@spotter.heavy), @plan, readings, start, length)
   prove as_entries(readings[..count]) == as_entries(readings)[..count]
-  prove has_taken(self, old self, as_entries(readings[..count]))
+  prove has_gained(self, old self, as_entries(readings[..count]))
   if full_lane is some(lane) { @dispatch(lane) }
   count
 }
@@ -179,7 +179,7 @@ pub fn Router.flush(edit self) {
 
 pub fn Router.next_shipment(edit self) -> Shipment? {
   claim @has_room() == (old self).has_room() and @is_flushed() == (old self).is_flushed()
-  claim if result is some(shipment) { is_allowed(shipment.batch, shipment.worker, @plan) }
+  claim if result is some(shipment) { may_go_to(shipment.batch, shipment.worker, @plan) }
   claim every entry: Entry {
     every as_heavy: Bool {
       (old self).held(entry, as_heavy)
@@ -214,14 +214,14 @@ inline fn fill_lanes(
 
   claim result.0 <= readings.size and are_within(readings[..result.0], start, length)
   claim are_laid_out(lanes, lane_map, heavy, plan)
-  claim have_taken(lanes, old lanes, heavy, as_entries(readings)[..result.0])
+  claim lanes_have_gained(lanes, old lanes, heavy, as_entries(readings)[..result.0])
   claim every at, lane in lanes { at == result.1 or lane.batch.size() < plan.batch_size }
 
   batch_size = plan.batch_size
   for at, Reading { time, key, value } in readings {
     invariant are_within(readings[..at], start, length)
     invariant are_laid_out(lanes, lane_map, heavy, plan)
-    invariant have_taken(lanes, old lanes, heavy, as_entries(readings)[..at])
+    invariant lanes_have_gained(lanes, old lanes, heavy, as_entries(readings)[..at])
     invariant every lane in lanes { lane.batch.size() < batch_size }
 
     readings.prefetch(at + prefetch_distance)
@@ -230,7 +230,7 @@ inline fn fill_lanes(
     lanes[lane].batch.push(key, value)
     prove as_entries(readings)[..at + 1] == as_entries(readings)[..at] + [Entry { key, value }]
     prove are_laid_out(lanes, lane_map, heavy, plan)
-    prove have_taken(lanes, old lanes, heavy, as_entries(readings)[..at + 1])
+    prove lanes_have_gained(lanes, old lanes, heavy, as_entries(readings)[..at + 1])
     if lanes[lane].batch.size() == batch_size { return (at + 1, lane) }
   }
 

@@ -7,7 +7,7 @@ fn Router.route_block(edit self, readings: [Reading], start: Time, length: Int) 
   proved require @has_room() and @lanes.size <= sifter.max_lanes
 
   claim result <= readings.size and are_within(readings[..result], start, length)
-  claim has_taken(self, old self, as_entries(readings[..result])) and @has_room()
+  claim has_gained(self, old self, as_entries(readings[..result])) and @has_room()
 
   var top_room = Int.max_value(), room = Int.max_value()
   for lane in @plan.workers..@lanes.size {
@@ -60,7 +60,7 @@ fn Router.deal(edit self, block: ProofOnly<List<Entry>>) {
   proved require has_lanes(@sifter, @lane_map) and is_split(@sifter, block, @top_key())
   proved require every lane in @plan.workers..@lanes.size { @has_room_for_block(lane) }
 
-  claim has_taken(self, old self, block)
+  claim has_gained(self, old self, block)
   claim every lane in 0..@plan.workers { @lanes[lane].batch.size() < @plan.batch_size }
 
   for lane in 0..@lanes.size {

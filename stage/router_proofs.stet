@@ -34,7 +34,12 @@ spec fn keeps_others(after: [Lane], before: [Lane], changed: Int) -> Bool {
   after.size == before.size and every at, lane in after { at == changed or lane == before[at] }
 }
 
-spec fn have_taken(after: [Lane], before: [Lane], heavy: Map<Int, Int>, entries: [Entry]) -> Bool {
+spec fn lanes_have_gained(
+  after: [Lane],
+  before: [Lane],
+  heavy: Map<Int, Int>,
+  entries: [Entry],
+) -> Bool {
   every entry: Entry {
     every as_heavy: Bool {
       in_lanes(after, entry, as_heavy)
@@ -60,7 +65,7 @@ spec fn has_ordinary(after: Router, before: Router, entries: [Entry]) -> Bool {
   }
 }
 
-// Like `has_taken`, for just the entries whose lanes are in `from..to`.
+// Like `has_gained`, for just the entries whose lanes are in `from..to`.
 spec fn has_dealt(after: Router, before: Router, entries: [Entry], from: Int, to: Int) -> Bool {
   every entry: Entry {
     every as_heavy: Bool {
