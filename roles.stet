@@ -61,9 +61,10 @@ fn run_merger(plan: Plan, thread: Int) {
       open.get_or_insert(parcel.window, List.filled(plan.workers, none))[parcel.source] = report
     }
 
-    drain_closed(edit open, delivery.closed_through, (window, reports) => {
-      outlet.send(0, window, :whole(merge(window * plan.window_length, reports)))
-    })
+    while open.first() is some(oldest) and oldest.key <= delivery.closed_through {
+      entry = open.pop_first() else panic("the oldest window was just seen")
+      outlet.send(0, entry.key, :whole(merge(entry.key * plan.window_length, take entry.value)))
+    }
 
     outlet.mark(delivery.closed_through)
   })
@@ -143,16 +144,4 @@ fn run_publisher<E>(plan: Plan, thread: Int, publish: fn(take Window) fails E) {
 
   // A canceled `publish` may have returned early, without saving the last window.
   fail_if_stopped(thread)
-}
-
-// Removes the windows up to `closed_through`, and passes them to `finish`, oldest first.
-fn drain_closed<T: Owned, E>(
-  edit windows: SortedMap<Int, T>,
-  closed_through: Int,
-  finish: fn(Int, take T) fails E,
-) {
-  while windows.first() is some(oldest) and oldest.key <= closed_through {
-    entry = windows.pop_first() else panic("the oldest window was just seen")
-    finish(entry.key, take entry.value)
-  }
 }

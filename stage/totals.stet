@@ -1,4 +1,5 @@
-// The arithmetic of the stage: a worker's running totals, and the merging of several workers'.
+// The arithmetic of rows. A tally adds up what a worker keeps outside its cells, and `merge` joins
+// the rows of several workers.
 import ./batch { Entry }
 import ./exact { Totals, counted, one, plus, total, total_of_both }
 
@@ -11,8 +12,9 @@ pub spec fn part_of(row: Row, key: Int) -> Totals? {
   Totals { count: row.count, sum: row.sum, min: row.min, max: row.max }
 }
 
-// One worker's totals for one window. An open-addressed table was no faster than a Map, up to tens
-// of thousands of keys for each worker.
+// The part of a worker's totals for one window that isn't in its cells. That's values too wide for
+// a cell, cells that filled up, heavy keys' batches, and all of a window that has no cells. An
+// open-addressed table was no faster than a Map, up to tens of thousands of keys for each worker.
 pub type Tally { rows: Map<Int, Row> = Map() }
   claim every key, row in @rows { row.key == key }
 
