@@ -229,10 +229,15 @@ pub fn Sender.advance_to(edit self, time: Time) fails Stopped uses Mailboxes, ta
       @router.end_window()
     }
 
+    prove has_taken_as(self, old self, [])
     if oldest_open > @oldest_open { @send_stragglers() }
+    prove has_taken_as(self, old self, [])
+    spec sent = self
     @outlet.mark(oldest_open - 1)
+    prove has_taken_as(self, sent, [])
     @window = window
     @oldest_open = oldest_open
+    prove has_taken_as(self, sent, [])
   }
 
   @latest = proof_only(max(@latest, time))

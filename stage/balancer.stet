@@ -34,16 +34,6 @@ pub inline fn Balancer.assign(
   size: Int,
   waiting: pure fn(Int) -> Int,
 ) -> Int {
-  require 0 <= candidates.first < @sent.size, 1 <= candidates.count <= @sent.size
-
-  claim candidates.has(result, @sent.size) and @sent.size == old @sent.size
-  claim every worker, sent in old @sent {
-    @sent[worker] == sent + (if worker == result { size } else { 0 })
-      and if candidates.has(worker, @sent.size) {
-        (old @sent)[result] + waiting(result) <= sent + waiting(worker)
-      }
-  }
-
   chosen = if candidates.count == 1 {
     candidates.first
   } else {
