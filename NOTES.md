@@ -45,10 +45,8 @@ None.
   a queue's limit, rounded up, before it waits for the queue to be emptied.
 - For that rule and for `max_open_windows`, a sender gets `grace / window_length` more windows,
   rounded up, since that's the most that a grace keeps open.
-- Once a sender has failed with `Stopped`, it closes no more windows, even if `feed` catches that.
-- A time limit that a `feed` sets inside itself isn't the stage's deadline. If it cuts `add` short,
-  that feed has failed with `Stopped`, and the closed windows are still published.
 - A cancel or a deadline during the last call of `publish` is reported as `Stopped`, even if that
   call did all of its work.
-- It's a panic to run a thread twice with one set of mailboxes, or with a number outside the plan.
-  If fewer than `plan.threads()` are started, they wait forever.
+- It's a panic to run a thread twice with one set of mailboxes, or with a number outside the plan,
+  and `tasks.isolated` can't contain either. If fewer than `plan.threads()` are started, they wait
+  forever.
